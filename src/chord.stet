@@ -1,0 +1,26 @@
+// Chord names, such as G, F#m7 and D/F#.
+import ./note { Note }
+import ./quality { Tones }
+
+pub data Chord { root: Note, quality: Text, tones: Tones, bass: Note? }
+
+// Returns none if `name` isn't a chord.
+pub fn parse(name: Str) -> Chord? {
+  (root, rest) = try note.read_prefix(name)
+
+  // Not every slash comes before a bass note: C6/9 has none.
+  (before_slash, after_slash) = rest.cut_last('/')
+  bass = if after_slash is some(text) { note.parse(text) } else { none }
+  written = if bass is none { rest } else { before_slash }
+  tones = try quality.tones_of(written)
+
+  // Without parentheses, F#b5 would be shifted to Gb5, which is a different chord on G flat.
+  starts_with_sign = ["b", "#", "♭", "♯"].any(sign => written.starts_with(sign))
+  Chord { root, quality: if starts_with_sign { "({written})" } else { written }, tones, bass }
+}
+
+pub Chord is Shown {
+  fn text(self) -> Text {
+    if @bass is some(bass) { "{@root}{@quality}/{bass}" } else { "{@root}{@quality}" }
+  }
+}

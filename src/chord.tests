@@ -1,0 +1,96 @@
+fn tones(name: Str) -> List<Int> {
+  chord = parse(name) else panic("{name} isn't a chord")
+  var found = List<Int>()
+  for tone, sounds in chord.tones {
+    if sounds { found.push(tone) }
+  }
+
+  found
+}
+
+fn expect_tones(names: [Str], expected: [Int]) {
+  for name in names { expect (name, tones(name)) == (name, expected.list()) }
+}
+
+test "a chord's name is printed as it was read" {
+  name = each(
+    "G",
+    "Bb",
+    "F#m",
+    "Ebmaj7",
+    "D/F#",
+    "Am7/G",
+    "C6/9",
+    "C6/9/E",
+    "Bm7b5",
+    "E7#9",
+    "Asus",
+    "G7sus4",
+    "Cadd9",
+    "Emadd9",
+    "Am(maj7)",
+    "C7(b9,#11)",
+    "C7(b9, #11)",
+    "E5",
+    "F##dim",
+    "G*",
+  )
+  expect parse(name)?.text() == name
+}
+
+test "words and labels aren't chords" {
+  word = each(
+    "",
+    "Bridge",
+    "Chorus",
+    "Coda",
+    "End",
+    "Ending",
+    "Bass",
+    "Add",
+    "Amen",
+    "Go",
+    "Do",
+    "Dim",
+    "Fade",
+    "Capo 2",
+    "A1",
+    "B52",
+    "N.C.",
+    "x2",
+    "am",
+    "H7",
+    "G C",
+    " G",
+    "G/",
+    "G/H",
+    "A,",
+    "A()",
+    "B)",
+    "C7(b9",
+    "Emm",
+    "C/E/G",
+  )
+  expect parse(word) is none
+}
+
+test "a name gives the chord's tones" {
+  expect tones("C") == [0, 4, 7]
+  expect_tones(["Cm", "Cmin", "C-"], [0, 3, 7])
+  expect_tones(["Cmaj7", "CM7", "CΔ", "CΔ7", "Cma7", "C7M"], [0, 4, 7, 11])
+  expect_tones(["Cm7b5", "Cø", "Cø7", "Cm7(♭5)", "Cm7-5"], [0, 3, 6, 10])
+  expect_tones(["Cdim7", "C°7", "Co7"], [0, 3, 6, 9])
+  expect_tones(["Caug", "C+", "C(#5)"], [0, 4, 8])
+  expect_tones(["Csus", "Csus4", "C4"], [0, 5, 7])
+  expect_tones(["C69", "C6/9", "C6add9"], [0, 2, 4, 7, 9])
+  expect_tones(["Cm9", "C-9"], [0, 2, 3, 7, 10])
+  expect_tones(["C7b9", "C7-9"], [0, 1, 4, 7, 10])
+  expect_tones(["C13", "C7(9,13)"], [0, 2, 4, 7, 9, 10])
+  expect_tones(["Cm13", "C-13"], [0, 2, 3, 7, 9, 10])
+  expect tones("C5") == [0, 7]
+}
+
+test "a sign after the root's own is set apart from it" {
+  expect parse("F#b5")?.text() == "F#(b5)"
+  expect tones("Gb5") == [0, 7]
+}

@@ -1,0 +1,68 @@
+// Notes as they're written, and the pitches that they stand for.
+
+// Semitones above C, in any octave. C# and Db are two notes with one pitch.
+pub type Pitch = Int where 0 <= it < 12
+
+pub fn raise(pitch: Pitch, semitones: Int) -> Pitch { (pitch + semitones.floor_mod(12)) % 12 }
+
+pub table Letter | symbol: Str | pitch: Pitch {
+  c              | "C"         | 0
+  d              | "D"         | 2
+  e              | "E"         | 4
+  f              | "F"         | 5
+  g              | "G"         | 7
+  a              | "A"         | 9
+  b              | "B"         | 11
+}
+
+// A count of sharps, or of flats if it's negative.
+pub type Accidental = Int where -2 <= it <= 2
+
+pub data Note { letter: Letter, accidental: Accidental = 0 }
+
+pub fn Note.pitch(self) -> Pitch { raise(@letter.pitch, @accidental) }
+
+pub Note is Shown {
+  fn text(self) -> Text {
+    sign = if @accidental < 0 { "b" } else { "#" }
+    "{@letter.symbol}{sign.repeat(@accidental.abs())}"
+  }
+}
+
+// The double signs come first, so that they aren't read as single ones.
+const signs: List<(Text, Accidental)> = [
+  ("##", 2),
+  ("♯♯", 2),
+  ("𝄪", 2),
+  ("bb", -2),
+  ("♭♭", -2),
+  ("𝄫", -2),
+  ("#", 1),
+  ("♯", 1),
+  ("b", -1),
+  ("♭", -1),
+]
+
+// Reads the note that `text` begins with, and returns it with the rest of the text.
+pub fn read_prefix(text: Str) -> (Note, Str)? {
+  letter = try Letter.all.first_where(each_letter => text.starts_with(each_letter.symbol))
+  after_letter = try text.strip_prefix(letter.symbol)
+  for (sign, accidental) in signs {
+    if after_letter.strip_prefix(sign) is some(rest) { return (Note { letter, accidental }, rest) }
+  }
+
+  (Note { letter }, after_letter)
+}
+
+pub fn parse(text: Str) -> Note? {
+  (note, rest) = try read_prefix(text)
+  if rest.is_empty() { note } else { none }
+}
+
+test "a note reads back as it's written" (note: Note) { expect parse("{note}") == note }
+
+expect parse("B♭")?.pitch() == 10
+expect parse("Cb")?.pitch() == 11
+expect parse("B#")?.pitch() == 0
+expect parse("H") is none
+expect parse("C#b") is none

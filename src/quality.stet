@@ -1,0 +1,103 @@
+// The part of a chord's name that follows its root, such as "m7b5". Only known words are accepted
+// there, which is what tells [Bm] and [Cadd9] from [Bridge] and [Coda].
+
+// Which pitches sound, by their semitones above the root. Cmaj7, CM7 and CΔ have the same ones.
+pub type Tones = [Bool; 12]
+
+// In the table, 10 stands for whichever seventh the name has. `seventh` says if a word changes
+// that.
+const any_seventh = 10
+
+// A word that `opens` can only come first. A word's spellings are separated by spaces.
+table Word | spellings: Str | adds: [Int] | removes: [Int] = [] | seventh: Int? = none
+    | opens: Bool = false {
+  minor           | "m mi min -"               | [3]              | [4]    | _ | true
+  minor_9         | "-9"                       | [3, 10, 2]       | [4]    | _ | true
+  minor_13        | "-13"                      | [3, 10, 2, 9]    | [4]    | _ | true
+  diminished      | "dim ° º"                  | [3, 6]           | [4, 7] | 9 | true
+  diminished_7    | "o7"                       | [3, 6, 10]       | [4, 7] | 9 | true
+  half_diminished | "ø Ø"                      | [3, 6, 10]       | [4, 7] | _ | true
+  power           | "5"                        | []               | [4]    | _ | true
+  augmented_9     | "+9"                       | [8, 10, 2]       | [7]    | _ | true
+  major           | "maj Maj MAJ M"            | []               | _      | 11
+  major_7         | "ma7 Δ ∆ △"                | [10]             | _      | 11
+  major_9         | "ma9"                      | [10, 2]          | _      | 11
+  sixth           | "6 add6 add13"             | [9]
+  six_nine        | "69"                       | [9, 2]
+  dominant_7      | "7"                        | [10]
+  ninth           | "9"                        | [10, 2]
+  eleventh        | "11"                       | [10, 2, 5]
+  thirteenth      | "13"                       | [10, 2, 9]
+  suspended_2     | "sus2 2"                   | [2]              | [3, 4]
+  suspended_4     | "sus4 sus 4"               | [5]              | [3, 4]
+  added_9         | "add9 add2 /9"             | [2]
+  added_11        | "add11 add4 /11 /4"        | [5]
+  flat_5          | "b5 ♭5 -5"                 | [6]              | [7]
+  sharp_5         | "#5 ♯5 +5 + aug"           | [8]              | [7]
+  flat_9          | "b9 ♭9 -9 addb9"           | [1]
+  sharp_9         | "#9 ♯9 +9 add#9"           | [3]
+  sharp_11        | "#11 ♯11 +11 #4 ♯4 add#11" | [6]
+  flat_13         | "b13 ♭13 -13 b6 ♭6 addb13" | [8]
+  altered         | "alt"                      | [10, 1, 3, 6, 8] | [7]
+  no_third        | "no3 omit3"                | []               | [3, 4]
+  no_fifth        | "no5 omit5"                | []               | [7]
+  footnote        | "*"                        | []
+}
+
+// Reads the longest word that `text` begins with, and returns it with the rest of the text. A tie
+// goes to the earlier row, so that C-9 is a minor ninth and C7-9 has a flat ninth.
+fn read_word(text: Str, is_first: Bool) -> (Word, Str)? {
+  var found: Word? = none, size = 0
+  for word in Word.all {
+    if word.opens and not is_first { continue }
+    for spelling in word.spellings.words() {
+      if spelling.size > size and text.starts_with(spelling) {
+        found = word
+        size = spelling.size
+      }
+    }
+  }
+
+  word = try found
+
+  // A number is never two words, or [B52] would be a chord.
+  if text[size - 1].is_digit() and text.get(size) is some('0'..='9') { return none }
+  (word, text[size..])
+}
+
+// Splits a quality into words, some of which may be listed in parentheses, as in "7(b9,#11)".
+fn read_words(quality: Str) -> List<Word>? {
+  var words = List<Word>(), rest = quality, depth = 0
+  while not rest.is_empty() {
+    if rest.starts_with("(") {
+      depth += 1
+      rest = rest[1..]
+    } else if depth > 0 and rest.starts_with(",") {
+      rest = rest[1..].trim_start()
+    }
+
+    (word, after) = try read_word(rest, is_first: rest.size == quality.size)
+    words.push(word)
+    rest = after
+    while depth > 0 and rest.starts_with(")") {
+      depth -= 1
+      rest = rest[1..]
+    }
+  }
+
+  if depth == 0 { words } else { none }
+}
+
+// Returns none if `quality` isn't part of a chord's name.
+pub fn tones_of(quality: Str) -> Tones? {
+  var tones = [false; 12], seventh = any_seventh
+  for tone in [0, 4, 7] { tones[tone] = true }
+  for word in try read_words(quality) {
+    for tone in word.removes { tones[tone] = false }
+    for tone in word.adds { tones[tone] = true }
+    seventh = word.seventh else seventh
+  }
+
+  if replace(edit tones[any_seventh], false) { tones[seventh] = true }
+  tones
+}
