@@ -1,8 +1,8 @@
-import ./chord
+import ./song
 
-// Says which of its arguments are chords.
+// Prints each argument without its chords.
 fn main() {
-  for word in Env.args() {
-    Console.print(if chord.parse(word) is some(found) { "{found}" } else { "[{word}]" })
+  for text in Env.args() {
+    for line in song.parse(text).lines { Console.print(line.lyric) }
   }
 }
