@@ -16,6 +16,10 @@ pub data Cell { letter: Label, chord: Label? = none }
 
 pub fn Cell.is_space(self) -> Bool { @letter.text == " " }
 
+pub fn Cell.is_blank(self) -> Bool { @is_space() and @chord is none }
+
+pub fn Cell.width(self) -> Size { max(@letter.width, @chord?.width else 0) }
+
 pub fn cells_of(line: Line) -> List<Cell> {
   var cells = List<Cell>(), changes = line.changes[..], end = 0, column = 0
   for grapheme in unicode.graphemes(line.lyric) {

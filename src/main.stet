@@ -2,15 +2,17 @@
 import cli
 import io
 import system
+import ./layout { PageWidth }
 import ./sheet
 import ./song
 
 // Prints a song with its [bracketed] chords above the words.
 data Options {
   file: cli.FileOrDash?,  // the song (default: standard input)
+  width: PageWidth = 80,  // wrap lines at this many columns
 }
 
-Options is cli.Cli { file as "FILE" }
+Options is cli.Cli { file as "FILE", width as "-w --width COLUMNS" }
 
 fn report_error(exit_code: u8, message: Str) -> u8 {
   io.report(exit_code, "songsheet: {system.unquoted_line(message)}")
@@ -23,7 +25,7 @@ fn main() -> u8 {
   }
 
   text = input.utf8() else return report_error(1, "the song isn't UTF-8 text")
-  io.write_stdout(sheet.draw(song.parse(text))) catch e {
+  io.write_stdout(sheet.draw(song.parse(text), options.width)) catch e {
     return report_error(1, "the sheet is incomplete: {e}")
   }
 

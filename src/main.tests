@@ -29,3 +29,11 @@ test "a song that can't be read is reported" with scenarios {
     expect run_command("", input: [0xff]) == refused(1, "the song isn't UTF-8 text")
   })
 }
+
+test "--width wraps the sheet" with scenarios {
+  with_tool(() => {
+    expect run_command("grace.txt --width 20")
+      == printed([" G      G7", "Amazing grace, how", "C         G", "sweet the sound"])
+    expect run_command("grace.txt -w 0") == refused(2, "--width: has to be at least 1 (see --help)")
+  })
+}

@@ -1,7 +1,7 @@
 // Draws a song as lines of chords above lines of words.
 import unicode
 import ./cell
-import ./layout { Row }
+import ./layout { PageWidth, Row }
 import ./song { Song }
 
 fn chord_line(row: Row) -> Text {
@@ -41,19 +41,27 @@ fn lyric_line(row: Row) -> Text {
   line.trim_end()
 }
 
-pub fn draw(song: Song) -> Text {
+pub fn draw(song: Song, page_width: PageWidth) -> Text {
   var sheet = "", ends_with_chords = false
   for line in song.lines {
-    row = layout.place(cell.cells_of(line))
-    chords = chord_line(row)
-    lyric = lyric_line(row)
+    cells = cell.cells_of(line)
+    if cells.all(each_cell => each_cell.is_blank()) {
+      sheet.add("\n")
+      ends_with_chords = false
+    }
 
-    // Chords that have no words mustn't seem to belong to the words of the next line.
-    if ends_with_chords and chords.is_empty() and not lyric.is_empty() { sheet.add("\n") }
-    ends_with_chords = lyric.is_empty() and not chords.is_empty()
+    for row in layout.wrap(cells, page_width) {
+      chords = chord_line(row)
+      lyric = lyric_line(row)
 
-    if not chords.is_empty() { sheet.add("{chords}\n") }
-    if not ends_with_chords { sheet.add("{lyric}\n") }
+      // An indent that leaves no room for the first word has a row to itself, which isn't shown.
+      if chords.is_empty() and lyric.is_empty() { continue }
+
+      // Chords that have no words mustn't seem to belong to the words of the next row.
+      if not chords.is_empty() or ends_with_chords { sheet.add("{chords}\n") }
+      if not lyric.is_empty() { sheet.add("{lyric}\n") }
+      ends_with_chords = lyric.is_empty()
+    }
   }
 
   sheet
