@@ -1,8 +1,10 @@
 // Chord names, such as G, F#m7 and D/F#.
 import ./note { Note }
-import ./quality { Tones }
+import ./quality { Tones, Triad }
 
 pub data Chord { root: Note, quality: Text, tones: Tones, bass: Note? }
+
+pub fn Chord.triad(self) -> Triad { quality.triad_of(@tones) }
 
 // Returns none if `name` isn't a chord.
 pub fn parse(name: Str) -> Chord? {

@@ -5,14 +5,14 @@ pub type Pitch = Int where 0 <= it < 12
 
 pub fn raise(pitch: Pitch, semitones: Int) -> Pitch { (pitch + semitones.floor_mod(12)) % 12 }
 
-pub table Letter | symbol: Str | pitch: Pitch {
-  c              | "C"         | 0
-  d              | "D"         | 2
-  e              | "E"         | 4
-  f              | "F"         | 5
-  g              | "G"         | 7
-  a              | "A"         | 9
-  b              | "B"         | 11
+pub table Letter | symbol: Str | pitch: Pitch | fifths: Int {
+  c              | "C"         | 0            | 0
+  d              | "D"         | 2            | 2
+  e              | "E"         | 4            | 4
+  f              | "F"         | 5            | -1
+  g              | "G"         | 7            | 1
+  a              | "A"         | 9            | 3
+  b              | "B"         | 11           | 5
 }
 
 // A count of sharps, or of flats if it's negative.
@@ -21,6 +21,27 @@ pub type Accidental = Int where -2 <= it <= 2
 pub data Note { letter: Letter, accidental: Accidental = 0 }
 
 pub fn Note.pitch(self) -> Pitch { raise(@letter.pitch, @accidental) }
+
+// A note's place on the line of fifths, … Eb Bb F C G D A E B F# C# …, where C is 0. A key's notes
+// are seven in a row there, and the two spellings of a pitch are twelve apart.
+pub fn Note.fifths(self) -> Int { @letter.fifths + 7 * @accidental }
+
+// The places of the notes that need at most one sign, from Fb to B#.
+pub type Fifths = Int where -8 <= it <= 12
+
+const letters_by_fifths: [Letter; 7] = [:f, :c, :g, :d, :a, :e, :b]
+
+pub fn at_fifths(fifths: Fifths) -> Note {
+  Note {
+    letter: letters_by_fifths[(fifths + 1).floor_mod(7)],
+    accidental: (fifths + 1).floor_div(7),
+  }
+}
+
+// Returns the first place on the line of fifths, from `flattest` on, whose note has this pitch.
+pub fn first_fifths(pitch: Pitch, flattest: Int) -> Int {
+  flattest + (7 * pitch - flattest).floor_mod(12)
+}
 
 pub Note is Shown {
   fn text(self) -> Text {

@@ -4,6 +4,26 @@
 // Which pitches sound, by their semitones above the root. Cmaj7, CM7 and CΔ have the same ones.
 pub type Tones = [Bool; 12]
 
+// The three notes that a chord is built on. `third` and `fifth` are their distances from the root
+// on the line of fifths.
+pub table Triad | third: Int? | fifth: Int {
+  major         | 4           | 1
+  minor         | -3          | 1
+  diminished    | -3          | -6
+  augmented     | 4           | 8
+  thirdless     | none        | 1
+}
+
+pub fn triad_of(tones: Tones) -> Triad {
+  if tones[4] {
+    if tones[8] and not tones[7] { :augmented } else { :major }
+  } else if tones[3] {
+    if tones[6] and not tones[7] { :diminished } else { :minor }
+  } else {
+    :thirdless
+  }
+}
+
 // In the table, 10 stands for whichever seventh the name has. `seventh` says if a word changes
 // that.
 const any_seventh = 10
