@@ -2,6 +2,8 @@
 import cli
 import io
 import system
+import ./arrange { Request, Shift, WrongMode }
+import ./key { Key }
 import ./layout { PageWidth }
 import ./sheet
 import ./song
@@ -9,10 +11,37 @@ import ./song
 // Prints a song with its [bracketed] chords above the words.
 data Options {
   file: cli.FileOrDash?,  // the song (default: standard input)
+  to_key: Key?,           // shift the song to this key, such as D, Bb or F#m
+  semitones: Int?,        // shift it up by this many semitones, or down if negative
+  from_key: Key?,         // the key that it's written in (default: guessed from its chords)
   width: PageWidth = 80,  // wrap lines at this many columns
+} where to_key is none or semitones is none, "give --to or --by, and not both"
+
+Options is cli.Cli {
+  file as "FILE",
+  to_key as "-t --to KEY",
+  semitones as "-b --by SEMITONES",
+  from_key as "-f --from KEY",
+  width as "-w --width COLUMNS"
 }
 
-Options is cli.Cli { file as "FILE", width as "-w --width COLUMNS" }
+fn Options.shift(self) -> Shift? {
+  if @to_key is some(asked) { return :to_key(asked) }
+  :by_semitones(try @semitones)
+}
+
+fn make_sheet(text: Str, request: Request, width: PageWidth) -> Text {
+  written = song.parse(text)
+  arrangement = arrange.arrange(written, request) else return sheet.draw(written, width)
+  heading = arrangement.heading()
+  sheet.draw(arrangement.song.with_heading(heading), width)
+}
+
+fn wrong_mode_message(wrong: WrongMode) -> Text {
+  same_tonic = Key.on(wrong.asked.tonic(), wrong.old_key.mode)
+  "the song is taken to be in {wrong.old_key}, and can't be shifted to a {wrong.asked.mode.name} "
+    + "key: try --to {same_tonic}, or give its real key with --from"
+}
 
 fn report_error(exit_code: u8, message: Str) -> u8 {
   io.report(exit_code, "songsheet: {system.unquoted_line(message)}")
@@ -20,14 +49,16 @@ fn report_error(exit_code: u8, message: Str) -> u8 {
 
 fn main() -> u8 {
   options = cli.read<Options>("songsheet") catch e { return cli.report(e) }
+  request = Request { from: options.from_key, shift: options.shift() }
   input = io.reader_or_stdin(options.file?.path()).read_all() catch e {
     return report_error(1, "{e}")
   }
 
   text = input.utf8() else return report_error(1, "the song isn't UTF-8 text")
-  io.write_stdout(sheet.draw(song.parse(text), options.width)) catch e {
-    return report_error(1, "the sheet is incomplete: {e}")
+  output = make_sheet(text, request, options.width) catch wrong {
+    return report_error(2, wrong_mode_message(wrong))
   }
 
+  io.write_stdout(output) catch e { return report_error(1, "the sheet is incomplete: {e}") }
   0
 }

@@ -9,6 +9,14 @@ pub data Line { lyric: Text, changes: List<Change> = [] }
 
 pub data Song { lines: List<Line> }
 
+pub fn Song.chords(self) -> List<Chord> {
+  @lines.flat_map(line => line.changes.map(change => change.chord))
+}
+
+pub fn Song.with_heading(take self, heading: [Text]) -> Song {
+  Song { lines: heading.map(text => Line { lyric: text }) + [Line { lyric: "" }] + @lines }
+}
+
 pub fn parse(text: Str) -> Song { Song { lines: text.lines().map(parse_line) } }
 
 pub fn parse_line(text: Str) -> Line {
