@@ -21,6 +21,28 @@ pub fn parse(name: Str) -> Chord? {
   Chord { root, quality: if starts_with_sign { "({written})" } else { written }, tones, bass }
 }
 
+pub data NotAChord { name: Text }
+
+// Reads names that are separated by spaces or commas, other than those inside "C7(b9, #11)".
+pub fn parse_list(names: Str) -> List<Chord> {
+  var chords = List<Chord>(), start = 0, depth = 0
+  for at, byte in names.bytes {
+    if byte == '(' { depth += 1 }
+    if byte == ')' { depth -= 1 }
+    if depth == 0 and (byte == ',' or byte.is_space()) {
+      push_named(edit chords, names[start..at])
+      start = at + 1
+    }
+  }
+
+  push_named(edit chords, names[start..])
+  chords
+}
+
+fn push_named(edit chords: List<Chord>, name: Str) {
+  if not name.is_empty() { chords.push(parse(name) else fail NotAChord { name }) }
+}
+
 pub Chord is Shown {
   fn text(self) -> Text {
     if @bass is some(bass) { "{@root}{@quality}/{bass}" } else { "{@root}{@quality}" }

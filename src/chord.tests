@@ -94,3 +94,9 @@ test "a sign after the root's own is set apart from it" {
   expect parse("F#b5")?.text() == "F#(b5)"
   expect tones("Gb5") == [0, 7]
 }
+
+test "a list is separated by spaces or commas" {
+  expect parse_list(" G,C, D\tC7(b9, #11),").map(found => "{found}")
+    == ["G", "C", "D", "C7(b9, #11)"]
+  expect parse_list("G Hm C") fails NotAChord { name: "Hm" }
+}

@@ -1,7 +1,4 @@
-fn guessed(names: Str) -> Text? {
-  chords = names.words().map(name => chord.parse(name) else panic("{name} isn't a chord"))
-  key_of(chords).map(key => "{key}")
-}
+fn guessed(names: Str) -> Text? { key_of(chord.parse_list(names)).map(key => "{key}") }
 
 expect guessed("") is none
 

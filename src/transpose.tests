@@ -1,7 +1,6 @@
 fn shifted(names: Str, semitones: Int, key_name: Str) -> Text {
   new_key = Key.read(key_name) else panic("{key_name} isn't a key")
-  chords = names.words().map(name => chord.parse(name) else panic("{name} isn't a chord"))
-  chords.map(found => "{shift(found, semitones, new_key)}").join(" ")
+  chord.parse_list(names).map(found => "{shift(found, semitones, new_key)}").join(" ")
 }
 
 test "a key's own chords follow its signature" {
