@@ -1,4 +1,6 @@
-// Puts a whole song in the key that its leader asked for.
+// Puts a whole song in the key that its leader asked for, and in the shapes that suit its player.
+import ./capo { Fret, Player }
+import ./chord { Chord }
 import ./guess
 import ./key { Key }
 import ./song { Change, Line, Song }
@@ -6,9 +8,13 @@ import ./transpose
 
 pub type Shift = to_key(Key) | by_semitones(Int)
 
-pub data Request { from: Key? = none, shift: Shift? = none }
+pub data Request { from: Key? = none, shift: Shift? = none, player: Player? = none }
 
-pub data Arrangement { song: Song, old_key: Key, key: Key }
+// `key` is the key of the shapes, as they'd sound without the capo.
+pub data Capo { fret: Fret, key: Key, unfamiliar: List<Chord> }
+
+// `key` is the key that's heard. With a capo, the song's chords are the shapes to play.
+pub data Arrangement { song: Song, old_key: Key, key: Key, capo: Capo? = none }
 
 // Shifting can't turn a major song into a minor one, or back.
 pub data WrongMode { old_key: Key, asked: Key }
@@ -35,15 +41,41 @@ fn target_key(old_key: Key, shift: Shift) -> Key {
   }
 }
 
+fn with_capo(take sounding: Arrangement, player: Player) -> Arrangement {
+  fret = capo.best_fret(sounding.song.chords(), player)
+  key = sounding.key.shifted(-fret)
+  song = if fret == 0 { sounding.song } else { shift_song(sounding.song, sounding.key, key) }
+  unfamiliar = player.unfamiliar(song.chords())
+  Arrangement {
+    song,
+    old_key: sounding.old_key,
+    key: sounding.key,
+    capo: Capo { fret, key, unfamiliar },
+  }
+}
+
 // Returns none if there's nothing to do: nothing was asked for, or the song has no key.
 pub fn arrange(song: Song, request: Request) -> Arrangement? {
-  shift = try request.shift
+  if request.shift is none and request.player is none { return none }
   old_key = try (request.from else guess.key_of(song.chords()))
-  key = target_key(old_key, shift)
-  Arrangement { song: shift_song(song, old_key, key), old_key, key }
+  sounding = if request.shift is some(shift) {
+    key = target_key(old_key, shift)
+    Arrangement { song: shift_song(song, old_key, key), old_key, key }
+  } else {
+    Arrangement { song, old_key, key: old_key }
+  }
+
+  if request.player is some(player) { with_capo(sounding, player) } else { sounding }
 }
 
 // The lines that go above the song. They name the old key, so that a wrong guess is noticed.
 pub fn Arrangement.heading(self) -> List<Text> {
-  [if @key == @old_key { "Key: {@key}" } else { "Key: {@key} (from {@old_key})" }]
+  key_line = if @key == @old_key { "Key: {@key}" } else { "Key: {@key} (from {@old_key})" }
+  advice = @capo else return [key_line]
+  names = advice.unfamiliar.map(found => "{found}").join(", ")
+  [
+    key_line,
+    if advice.fret == 0 { "Capo: none" } else { "Capo: fret {advice.fret} (play in {advice.key})" },
+    "Unfamiliar shapes: {if names.is_empty() { "none" } else { names }}",
+  ]
 }

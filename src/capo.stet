@@ -3,8 +3,11 @@ import ./chord { Chord }
 import ./note { Pitch }
 import ./quality { Tones }
 
-// Fret 0 is no capo. From the twelfth on, the same shapes come round again.
-pub type Fret = Int where 0 <= it <= 11, "has to be from 0 to 11"
+// From the twelfth fret on, the same shapes come round again.
+pub const last_fret = 11
+
+// Fret 0 is no capo.
+pub type Fret = Int where 0 <= it <= last_fret, "has to be from 0 to 11"
 
 // A chord apart from its spelling, so that A#m7 and Bbmin7 are one shape.
 pub data Shape { root: Pitch, tones: Tones, bass: Pitch }
@@ -13,7 +16,7 @@ pub fn shape_of(chord: Chord) -> Shape {
   Shape { root: chord.root.pitch(), tones: chord.tones, bass: (chord.bass else chord.root).pitch() }
 }
 
-pub data Player { known: List<Shape>, max_fret: Fret = 11 }
+pub data Player { known: List<Shape>, max_fret: Fret }
 
 // Returns the shape that makes this sound when the capo is at `fret`.
 fn fingering(sound: Shape, fret: Fret) -> Shape {

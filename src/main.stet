@@ -3,6 +3,8 @@ import cli
 import io
 import system
 import ./arrange { Request, Shift, WrongMode }
+import ./capo { Fret, Player }
+import ./chord
 import ./key { Key }
 import ./layout { PageWidth }
 import ./sheet
@@ -14,20 +16,33 @@ data Options {
   to_key: Key?,           // shift the song to this key, such as D, Bb or F#m
   semitones: Int?,        // shift it up by this many semitones, or down if negative
   from_key: Key?,         // the key that it's written in (default: guessed from its chords)
+  // choose a capo position for a player who knows these shapes, such as G,C,D,Em
+  knows: List<Text>,
+  max_capo: Fret?,        // put the capo no higher than this fret (default: 11)
   width: PageWidth = 80,  // wrap lines at this many columns
-} where to_key is none or semitones is none, "give --to or --by, and not both"
+}
+  where to_key is none or semitones is none, "give --to or --by, and not both",
+    max_capo is none or not knows.is_empty(), "--max-capo needs --knows"
 
 Options is cli.Cli {
   file as "FILE",
   to_key as "-t --to KEY",
   semitones as "-b --by SEMITONES",
   from_key as "-f --from KEY",
+  knows as "-k --knows CHORDS",
+  max_capo as "--max-capo FRET",
   width as "-w --width COLUMNS"
 }
 
 fn Options.shift(self) -> Shift? {
   if @to_key is some(asked) { return :to_key(asked) }
   :by_semitones(try @semitones)
+}
+
+fn Options.player(self) -> Player? {
+  if @knows.is_empty() { return none }
+  known = @knows.flat_map(names => chord.parse_list(names)).map(capo.shape_of)
+  Player { known, max_fret: @max_capo else capo.last_fret }
 }
 
 fn make_sheet(text: Str, request: Request, width: PageWidth) -> Text {
@@ -49,7 +64,11 @@ fn report_error(exit_code: u8, message: Str) -> u8 {
 
 fn main() -> u8 {
   options = cli.read<Options>("songsheet") catch e { return cli.report(e) }
-  request = Request { from: options.from_key, shift: options.shift() }
+  player = options.player() catch e {
+    return report_error(2, "--knows: \"{e.name}\" isn't a chord")
+  }
+
+  request = Request { from: options.from_key, shift: options.shift(), player }
   input = io.reader_or_stdin(options.file?.path()).read_all() catch e {
     return report_error(1, "{e}")
   }

@@ -84,3 +84,42 @@ test "a shift that makes no sense is refused" with scenarios {
       == refused(2, "give --to or --by, and not both (see --help)")
   })
 }
+
+test "--knows chooses a capo, and the sheet shows the shapes to play" with scenarios {
+  with_tool(() => {
+    expect run_command("grace.txt --to Bb --knows 'A D' -k E,Em") == printed([
+      "Key: Bb (from G)",
+      "Capo: fret 1 (play in A)",
+      "Unfamiliar shapes: A7",
+      "",
+      " A      A7         D         A",
+      "Amazing grace, how sweet the sound",
+    ])
+    expect run_command("--knows G,C,D", input: "[F]la [A♯]la [C]la [F]la") == printed([
+      "Key: F",
+      "Capo: fret 10 (play in G)",
+      "Unfamiliar shapes: none",
+      "",
+      "G  C  D  G",
+      "la la la la",
+    ])
+    expect run_command("--knows G,C,D --max-capo 0", input: "[F]la [Bb]la [C]la [F]la") == printed([
+      "Key: F",
+      "Capo: none",
+      "Unfamiliar shapes: F, Bb",
+      "",
+      "F  Bb C  F",
+      "la la la la",
+    ])
+  })
+}
+
+test "a mistake in the capo's options is refused" with scenarios {
+  with_tool(() => {
+    expect run_command("grace.txt --knows G,em") == refused(2, "--knows: \"em\" isn't a chord")
+    expect run_command("grace.txt --max-capo 5")
+      == refused(2, "--max-capo needs --knows (see --help)")
+    expect run_command("grace.txt -k G --max-capo 12")
+      == refused(2, "--max-capo: has to be from 0 to 11 (see --help)")
+  })
+}

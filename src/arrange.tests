@@ -1,0 +1,64 @@
+import ./song
+
+// A model in which a chord is only numbers and a suffix. It shares no arithmetic with the program.
+type Step = Int where 0 <= it < 12
+type Kind = major | minor | seventh | over_third
+data Played { root: Step, kind: Kind }
+
+const sharp_names = ["C", "C#", "D", "D#", "E", "F", "F#", "G", "G#", "A", "A#", "B"]
+
+fn Played.up(self, semitones: Int) -> Played {
+  Played { ..self, root: (@root + semitones).floor_mod(12) }
+}
+
+fn Played.name(self) -> Text {
+  root = sharp_names[@root]
+  match @kind {
+    :major => root
+    :minor => "{root}m"
+    :seventh => "{root}7"
+    :over_third => "{root}/{sharp_names[(@root + 4) % 12]}"
+  }
+}
+
+fn shapes(chords: [Played]) -> List<capo.Shape> {
+  chord.parse_list(chords.map(played => played.name()).join(" ")).map(capo.shape_of)
+}
+
+fn to_learn(chords: [Played], known: [Played], semitones: Int) -> List<Played> {
+  var unknown = List<Played>()
+  for played in chords {
+    if not known.has(played.up(semitones)) { unknown.push_unique(played.up(semitones)) }
+  }
+
+  unknown
+}
+
+test "the advice matches a search of every fret" (
+  first: Played,
+  others: List<Played>,
+  known: List<Played>,
+  semitones: i8,
+  max_fret: Fret,
+) {
+  chords = [first] + others
+  counts = List.filled_by(max_fret + 1, fret => to_learn(chords, known, Int(semitones) - fret).size)
+  fret = counts.find(counts.min() else panic("fret 0 is always tried"))
+    else panic("the least is one of them")
+
+  written = song.parse(chords.map(played => "[{played.name()}]la").join("\n"))
+  request = Request {
+    shift: :by_semitones(semitones),
+    player: Player { known: shapes(known), max_fret },
+  }
+
+  arranged = arrange(written, request) else panic("the song has a chord")
+  advice = arranged.capo else panic("there's a player")
+
+  expect advice.fret == fret
+  expect advice.unfamiliar.map(capo.shape_of)
+    == shapes(to_learn(chords, known, Int(semitones) - fret))
+  shown = arranged.song.lines.flat_map(line => line.changes.map(change => change.name)).join(" ")
+  expect chord.parse_list(shown).map(capo.shape_of)
+    == shapes(chords.map(played => played.up(Int(semitones) - fret)))
+}
