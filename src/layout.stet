@@ -5,13 +5,56 @@ pub type PageWidth = Int where it >= 1, "has to be at least 1"
 
 // Cells that are printed side by side, and the column of each.
 pub type Row { pub readonly cells: List<Cell>, pub readonly columns: List<Int> }
+  claim @columns.size == @cells.size
+  claim are_spaced(@cells, @columns)
+
+// Whether the cells that have columns are set as a singer needs them.
+spec fn are_spaced(cells: [Cell], columns: [Int]) -> Bool {
+  columns.size <= cells.size
+    and (columns.is_empty() or columns[0] == 0)
+    // Letters keep their order, and only a chord opens a gap between them.
+    and every at in 1..columns.size {
+      columns[at - 1] + cells[at - 1].letter.width <= columns[at]
+        and (cells[at].chord is not none
+          or columns[at - 1] + cells[at - 1].letter.width == columns[at])
+    }
+    // There's an empty column between any chord and each later one.
+    and every later in 0..columns.size {
+      every at in 0..later {
+        if cells[at].chord is some(chord) and cells[later].chord is not none {
+          columns[at] + chord.width < columns[later]
+        }
+      }
+    }
+}
+
+// Whether nothing that's seen goes past the edge, apart from a first cell that's too wide by
+// itself.
+spec fn are_on_page(cells: [Cell], columns: [Int], page_width: Int) -> Bool {
+  columns.size <= cells.size and every at in 1..columns.size {
+    (cells[at].letter.text == " " and cells[at].chord is none)
+      or (columns[at] + cells[at].letter.width <= page_width
+        and if cells[at].chord is some(chord) { columns[at] + chord.width <= page_width })
+  }
+}
 
 // Returns the columns of as many cells as fit on one row. Each cell comes straight after the one
 // before, unless its chord would touch the previous chord. The first cell is taken however wide it
 // is, and blanks may run off the page, since they aren't seen there.
 fn place(cells: [Cell], page_width: PageWidth) -> List<Int> {
+  claim are_spaced(cells, result) and are_on_page(cells, result, page_width)
+  claim cells.is_empty() or not result.is_empty()
+
   var columns = List<Int>(), next_letter = 0, next_chord = 0
   for at, cell in cells {
+    invariant columns.size == at
+    invariant are_spaced(cells, columns) and are_on_page(cells, columns, page_width)
+    invariant next_letter == if at == 0 { 0 } else { columns[at - 1] + cells[at - 1].letter.width }
+    invariant at > 0 or next_chord == 0
+    invariant every earlier in 0..at {
+      if cells[earlier].chord is some(chord) { columns[earlier] + chord.width < next_chord }
+    }
+
     column = if cell.chord is none { next_letter } else { max(next_letter, next_chord) }
     if at > 0 and not cell.is_blank() and column + cell.width() > page_width { break }
     columns.push(column)
@@ -25,6 +68,9 @@ fn place(cells: [Cell], page_width: PageWidth) -> List<Int> {
 // Returns how many of the cells go on a row that has room for `room` of them. It ends between words
 // if it can. A word that's too long for a row is cut where a chord starts, or else at the edge.
 fn row_size(cells: [Cell], room: Size) -> Size {
+  require 1 <= room <= cells.size
+  claim 1 <= result <= room
+
   if room == cells.size { return room }
   for at in reverse 1..room + 1 {
     if cells[at - 1].is_space() and not cells[at].is_blank() { return at }
@@ -38,8 +84,16 @@ fn row_size(cells: [Cell], room: Size) -> Size {
 }
 
 pub fn wrap(cells: [Cell], page_width: PageWidth) -> List<Row> {
+  // No letter or chord is lost, repeated or moved out of order.
+  claim result.flat_map(row => row.cells) == cells
+  claim every row in result { are_on_page(row.cells, row.columns, page_width) }
+  claim terminates
+
   var rows = List<Row>(), start = 0
   while start < cells.size {
+    invariant 0 <= start <= cells.size and rows.flat_map(row => row.cells) == cells[..start]
+    invariant every row in rows { are_on_page(row.cells, row.columns, page_width) }
+
     rest = cells[start..]
     columns = place(rest, page_width)
     size = row_size(rest, columns.size)

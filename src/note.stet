@@ -3,7 +3,11 @@
 // Semitones above C, in any octave. C# and Db are two notes with one pitch.
 pub type Pitch = Int where 0 <= it < 12
 
-pub fn raise(pitch: Pitch, semitones: Int) -> Pitch { (pitch + semitones.floor_mod(12)) % 12 }
+pub fn raise(pitch: Pitch, semitones: Int) -> Pitch {
+  claim result == (pitch + semitones).floor_mod(12)
+
+  (pitch + semitones.floor_mod(12)) % 12
+}
 
 pub table Letter | symbol: Str | pitch: Pitch | fifths: Int {
   c              | "C"         | 0            | 0
@@ -20,7 +24,11 @@ pub type Accidental = Int where -2 <= it <= 2
 
 pub data Note { letter: Letter, accidental: Accidental = 0 }
 
-pub fn Note.pitch(self) -> Pitch { raise(@letter.pitch, @accidental) }
+pub fn Note.pitch(self) -> Pitch {
+  claim result == ([0, 2, 4, 5, 7, 9, 11][Int(@letter)] + @accidental).floor_mod(12)
+
+  raise(@letter.pitch, @accidental)
+}
 
 // A note's place on the line of fifths, … Eb Bb F C G D A E B F# C# …, where C is 0. A key's notes
 // are seven in a row there, and the two spellings of a pitch are twelve apart.
@@ -32,6 +40,9 @@ pub type Fifths = Int where -8 <= it <= 12
 const letters_by_fifths: [Letter; 7] = [:f, :c, :g, :d, :a, :e, :b]
 
 pub fn at_fifths(fifths: Fifths) -> Note {
+  claim result.fifths() == fifths and -1 <= result.accidental <= 1
+  claim result.pitch() == (7 * fifths).floor_mod(12) by { cases fifths }
+
   Note {
     letter: letters_by_fifths[(fifths + 1).floor_mod(7)],
     accidental: (fifths + 1).floor_div(7),

@@ -8,6 +8,9 @@ import ./quality { Triad }
 // Spells a pitch that isn't in the key, as near as it can to the twelve notes from `flattest` on.
 // They're held between Gb and A#, so that a white piano key is never called E#, Cb or F##.
 fn outside_note(pitch: Pitch, flattest: Int) -> Note {
+  claim result.pitch() == pitch and -1 <= result.accidental <= 1 by { cases pitch }
+  claim not is_white_with_sign(result)
+
   note.at_fifths(note.first_fifths(pitch, flattest.clamp(-6, -1)))
 }
 
@@ -20,6 +23,10 @@ table flattest_root(triad: Triad) -> Int {
 }
 
 fn spell_root(pitch: Pitch, triad: Triad, key: Key) -> Note {
+  claim result.pitch() == pitch and -1 <= result.accidental <= 1
+  claim follows_scale(result, key) by { cases key.signature }
+  claim if is_white_with_sign(result) { is_in_scale(result, key) } by { cases key.signature }
+
   key.scale_note(pitch) else outside_note(pitch, key.signature + flattest_root(triad))
 }
 
@@ -32,12 +39,63 @@ fn chord_note(pitch: Pitch, root: Note, distance: Int?) -> Note? {
 
 // A bass that's the chord's own third or fifth is spelled as that, as in E/G# and never E/Ab.
 fn spell_bass(pitch: Pitch, root: Note, triad: Triad, key: Key) -> Note {
+  claim result.pitch() == pitch and -1 <= result.accidental <= 1
+
   if chord_note(pitch, root, triad.third) is some(third) { return third }
   if chord_note(pitch, root, triad.fifth) is some(fifth) { return fifth }
   key.scale_note(pitch) else outside_note(pitch, root.fifths() - 5)
 }
 
+// The claims go by letters and scale steps, and know nothing of the line of fifths.
+spec fn is_above(high: Note, low: Note, semitones: Int) -> Bool {
+  high.pitch() == (low.pitch() + semitones).floor_mod(12)
+}
+
+// Whether the root and the bass have both moved by `semitones`, and nothing else has changed.
+pub spec fn has_moved(moved: Chord, chord: Chord, semitones: Int) -> Bool {
+  is_above(moved.root, chord.root, semitones)
+    and moved.quality == chord.quality
+    and moved.tones == chord.tones
+    and match (moved.bass, chord.bass) {
+      (some(moved_bass), some(bass)) => is_above(moved_bass, bass, semitones)
+      (none, none) => true
+      else => false
+    }
+}
+
+spec fn scale_step(key: Key, degree: Int) -> Int {
+  require 0 <= degree < 7
+
+  if key.mode is :major { [0, 2, 4, 5, 7, 9, 11][degree] } else { [0, 2, 3, 5, 7, 8, 10][degree] }
+}
+
+// Whether a note that sounds like a step of the key's scale has that step's letter.
+spec fn follows_scale(note: Note, key: Key) -> Bool {
+  every degree in 0..7 {
+    if is_above(note, key.tonic(), scale_step(key, degree)) {
+      Int(note.letter) == (Int(key.tonic().letter) + degree) % 7
+    }
+  }
+}
+
+spec fn is_in_scale(note: Note, key: Key) -> Bool {
+  any degree in 0..7 { is_above(note, key.tonic(), scale_step(key, degree)) }
+}
+
+spec fn is_white_with_sign(note: Note) -> Bool {
+  note.accidental != 0 and note.pitch() is 0 | 2 | 4 | 5 | 7 | 9 | 11
+}
+
 pub fn shift(chord: Chord, semitones: Int, new_key: Key) -> Chord {
+  claim has_moved(result, chord, semitones)
+  claim follows_scale(result.root, new_key)
+
+  // Nobody has to read a double sign, or a root such as Cb in a key that doesn't have it.
+  claim -1 <= result.root.accidental <= 1
+  claim if result.bass is some(bass) { -1 <= bass.accidental <= 1 }
+  claim if is_white_with_sign(result.root) { is_in_scale(result.root, new_key) }
+  claim never panics
+
   triad = chord.triad()
   root = spell_root(note.raise(chord.root.pitch(), semitones), triad, new_key)
   bass = chord.bass.map(low => spell_bass(note.raise(low.pitch(), semitones), root, triad, new_key))
