@@ -19,16 +19,39 @@ pub data Arrangement { song: Song, old_key: Key, key: Key, capo: Capo? = none }
 // Shifting can't turn a major song into a minor one, or back.
 pub data WrongMode { old_key: Key, asked: Key }
 
+// Whether the words are the same, and each chord has kept its place and moved by `semitones`.
+spec fn line_has_moved(moved: Line, line: Line, semitones: Int) -> Bool {
+  moved.lyric == line.lyric
+    and moved.changes.size == line.changes.size
+    and every at, change in line.changes {
+      moved.changes[at].at == change.at
+        and transpose.has_moved(moved.changes[at].chord, change.chord, semitones)
+    }
+}
+
+spec fn song_has_moved(moved: Song, song: Song, semitones: Int) -> Bool {
+  moved.lines.size == song.lines.size
+    and every at, line in song.lines { line_has_moved(moved.lines[at], line, semitones) }
+}
+
+spec fn distance(from: Key, to: Key) -> Int { to.tonic().pitch() - from.tonic().pitch() }
+
 fn shift_change(change: Change, semitones: Int, new_key: Key) -> Change {
+  claim result.at == change.at and transpose.has_moved(result.chord, change.chord, semitones)
+
   chord = transpose.shift(change.chord, semitones, new_key)
   Change { at: change.at, name: "{chord}", chord }
 }
 
 fn shift_line(line: Line, semitones: Int, new_key: Key) -> Line {
+  claim line_has_moved(result, line, semitones)
+
   Line { ..line, changes: line.changes.map(change => shift_change(change, semitones, new_key)) }
 }
 
 fn shift_song(song: Song, old_key: Key, new_key: Key) -> Song {
+  claim song_has_moved(result, song, distance(old_key, new_key))
+
   semitones = new_key.tonic().pitch() - old_key.tonic().pitch()
   Song { lines: song.lines.map(line => shift_line(line, semitones, new_key)) }
 }
@@ -42,6 +65,11 @@ fn target_key(old_key: Key, shift: Shift) -> Key {
 }
 
 fn with_capo(take sounding: Arrangement, player: Player) -> Arrangement {
+  claim result.key == old sounding.key and result.old_key == old sounding.old_key
+  claim result.capo is some(advice)
+    and advice.fret == capo.best_fret((old sounding).song.chords(), player)
+    and song_has_moved(result.song, (old sounding).song, -advice.fret)
+
   fret = capo.best_fret(sounding.song.chords(), player)
   key = sounding.key.shifted(-fret)
   song = if fret == 0 { sounding.song } else { shift_song(sounding.song, sounding.key, key) }
@@ -56,6 +84,25 @@ fn with_capo(take sounding: Arrangement, player: Player) -> Arrangement {
 
 // Returns none if there's nothing to do: nothing was asked for, or the song has no key.
 pub fn arrange(song: Song, request: Request) -> Arrangement? {
+  // What's played, raised by the capo, is the song moved from its old key to its new one.
+  claim if succeeds and result is some(arranged) {
+    fret = arranged.capo?.fret else 0
+    song_has_moved(arranged.song, song, distance(arranged.old_key, arranged.key) - fret)
+  }
+
+  claim if succeeds and result is some(arranged) {
+    match request.shift {
+      some(:to_key(asked)) => arranged.key == asked
+      some(:by_semitones(semitones)) =>
+        (distance(arranged.old_key, arranged.key) - semitones).floor_mod(12) == 0
+      none => arranged.key == arranged.old_key
+    }
+  }
+
+  claim if succeeds and result is some(arranged) and request.from is some(given) {
+    arranged.old_key == given
+  }
+
   if request.shift is none and request.player is none { return none }
   old_key = try (request.from else guess.key_of(song.chords()))
   sounding = if request.shift is some(shift) {

@@ -14,6 +14,8 @@ pub type Signature = Int where -7 <= it <= 7
 pub data Key { signature: Signature, mode: Mode }
 
 fn usual_key(tonic: Pitch, mode: Mode) -> Key {
+  claim result.tonic().pitch() == tonic and result.mode == mode by { cases tonic }
+
   Key { signature: note.first_fifths(tonic, mode.flattest + mode.tonic) - mode.tonic, mode }
 }
 
@@ -26,6 +28,9 @@ pub fn Key.on(tonic: Note, mode: Mode) -> Key {
 pub fn Key.tonic(self) -> Note { note.at_fifths(@signature + @mode.tonic) }
 
 pub fn Key.shifted(self, semitones: Int) -> Key {
+  claim result.tonic().pitch() == (@tonic().pitch() + semitones).floor_mod(12)
+  claim result.mode == @mode
+
   if semitones % 12 == 0 { self } else { usual_key(note.raise(@tonic().pitch(), semitones), @mode) }
 }
 
