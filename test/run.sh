@@ -1,0 +1,43 @@
+#!/bin/sh
+# Tries the built program, $PROGRAM, on real files and pipes, and on songs far longer than any that's
+# sung. It runs in an empty folder.
+set -eu
+
+repeat() { yes "$2" | head -n "$1"; }
+expect() { [ "$1" = "$2" ] || { echo "$3: expected '$2', but got '$1'"; exit 1; }; }
+
+line='A[G]mazing [G7]grace, how [C]sweet the [G]sound '
+echo "$line" | "$PROGRAM" --to Bb --knows G,C,D --width 24 > out
+cat > expected <<'SHEET'
+Key: Bb (from G)
+Capo: fret 3 (play in G)
+Unfamiliar shapes: G7
+
+ G      G7         C
+Amazing grace, how sweet
+    G
+the sound
+SHEET
+diff expected out
+
+code=0
+"$PROGRAM" missing.txt > out 2> err || code=$?
+expect "$code" 1 "the exit code for a missing song"
+grep -q 'no such file' err
+
+# Many lines, and then the same words on one line.
+repeat 50000 "$line" > many_lines
+tr -d '\n' < many_lines > one_line
+for song in many_lines one_line; do
+  "$PROGRAM" "$song" --by 3 --knows G,C,D > out
+  expect "$(tail -n +5 out | wc -w | tr -d ' ')" 500000 "the words and chords of $song"
+  expect "$(awk 'length > 80' out)" "" "the overlong rows of $song"
+done
+
+# One endless word, with a chord on each letter.
+repeat 200000 '[Am7]o' | tr -d '\n' | "$PROGRAM" > out
+expect "$(grep -o Am7 out | wc -l | tr -d ' ')" 200000 "the chords of a long word"
+
+# Brackets that never hold a chord.
+{ repeat 200000 '['; repeat 200000 ']'; } | tr -d '\n' > brackets
+"$PROGRAM" brackets | tr -d '\n' | cmp - brackets
