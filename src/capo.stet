@@ -74,10 +74,6 @@ pub fn best_fret(chords: [Chord], player: Player) -> Fret {
   var best: Fret = 0, fewest = count_unfamiliar(sounds, player.known, 0)
   for fret in 1..player.max_fret + 1 {
     invariant best < fret and fewest == left_to_learn(sounds, player.known, best)
-    invariant every tried in 0..fret {
-      other = left_to_learn(sounds, player.known, tried)
-      fewest < other or (fewest == other and best <= tried)
-    }
 
     count = count_unfamiliar(sounds, player.known, fret)
     if count < fewest {

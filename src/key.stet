@@ -14,7 +14,7 @@ pub type Signature = Int where -7 <= it <= 7
 pub data Key { signature: Signature, mode: Mode }
 
 fn usual_key(tonic: Pitch, mode: Mode) -> Key {
-  claim result.tonic().pitch() == tonic and result.mode == mode by { cases tonic }
+  claim result.tonic().pitch() == tonic and result.mode == mode
 
   Key { signature: note.first_fifths(tonic, mode.flattest + mode.tonic) - mode.tonic, mode }
 }

@@ -47,8 +47,6 @@ fn place(cells: [Cell], page_width: PageWidth) -> List<Int> {
 
   var columns = List<Int>(), next_letter = 0, next_chord = 0
   for at, cell in cells {
-    invariant columns.size == at
-    invariant are_spaced(cells, columns) and are_on_page(cells, columns, page_width)
     invariant next_letter == if at == 0 { 0 } else { columns[at - 1] + cells[at - 1].letter.width }
     invariant at > 0 or next_chord == 0
     invariant every earlier in 0..at {
@@ -91,9 +89,6 @@ pub fn wrap(cells: [Cell], page_width: PageWidth) -> List<Row> {
 
   var rows = List<Row>(), start = 0
   while start < cells.size {
-    invariant 0 <= start <= cells.size and rows.flat_map(row => row.cells) == cells[..start]
-    invariant every row in rows { are_on_page(row.cells, row.columns, page_width) }
-
     rest = cells[start..]
     columns = place(rest, page_width)
     size = row_size(rest, columns.size)

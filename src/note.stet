@@ -41,7 +41,7 @@ const letters_by_fifths: [Letter; 7] = [:f, :c, :g, :d, :a, :e, :b]
 
 pub fn at_fifths(fifths: Fifths) -> Note {
   claim result.fifths() == fifths and -1 <= result.accidental <= 1
-  claim result.pitch() == (7 * fifths).floor_mod(12) by { cases fifths }
+  claim result.pitch() == (7 * fifths).floor_mod(12)
 
   Note {
     letter: letters_by_fifths[(fifths + 1).floor_mod(7)],

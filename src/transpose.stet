@@ -8,7 +8,7 @@ import ./quality { Triad }
 // Spells a pitch that isn't in the key, as near as it can to the twelve notes from `flattest` on.
 // They're held between Gb and A#, so that a white piano key is never called E#, Cb or F##.
 fn outside_note(pitch: Pitch, flattest: Int) -> Note {
-  claim result.pitch() == pitch and -1 <= result.accidental <= 1 by { cases pitch }
+  claim result.pitch() == pitch and -1 <= result.accidental <= 1
   claim not is_white_with_sign(result)
 
   note.at_fifths(note.first_fifths(pitch, flattest.clamp(-6, -1)))
@@ -24,8 +24,8 @@ table flattest_root(triad: Triad) -> Int {
 
 fn spell_root(pitch: Pitch, triad: Triad, key: Key) -> Note {
   claim result.pitch() == pitch and -1 <= result.accidental <= 1
-  claim follows_scale(result, key) by { cases key.signature }
-  claim if is_white_with_sign(result) { is_in_scale(result, key) } by { cases key.signature }
+  claim follows_scale(result, key)
+  claim if is_white_with_sign(result) { is_in_scale(result, key) }
 
   key.scale_note(pitch) else outside_note(pitch, key.signature + flattest_root(triad))
 }
