@@ -19,3 +19,25 @@
 6. The shapes that I'm shown sound in the key that I asked for, and no other capo position leaves me
    fewer unfamiliar shapes.
 7. No line is wider than the page, unless a single chord or letter is.
+
+## Other rules
+- A bracket holds one chord, with a capital root and bass. `[G C]`, `[(G)]` and `[am]` are words,
+  and aren't shifted. `[A]` is always a chord, even if it was meant as a section's label.
+- A chord that's followed by a space is set above that space. Of several chords in a row, the last
+  gets the syllable.
+- Where chords need room, words move apart, and a gap inside a word is filled with hyphens.
+- Rows end between words. A word that's wider than the page is cut where a chord starts, or else at
+  the edge. An indent is kept on a line's first row, if the first word fits after it.
+- A row of chords with no words gets an empty line below it if words with no chords come next.
+- Tabs stop at every eighth column of the words. Other control characters and direction marks are
+  shown as �. Words are set from left to right.
+- Chords stay as they were written unless there's a `--to`, a `--by` or a capo. `--by 0` respells them.
+- `--by` and the capo choose Db, F#, Ebm and G#m over C#, Gb, D#m and Abm, and a whole octave keeps
+  the key's name. `--to` takes the key as given, but one such as A#, which needs double signs, becomes Bb.
+- Outside the key, a white piano key has its plain name, and a black one is spelled to keep its chord
+  near the key: in C major, Bb and Ab, but C#m and G#dim.
+- A bass that's the chord's third or fifth is spelled as that, as in C#/E#, unless it needs a double sign.
+- A shifted F#b5 is printed with parentheses, as G(b5), since Gb5 is another chord.
+- Two names for the same root, bass and tones, such as A#m7 and Bbmin7, are one shape. An unfamiliar
+  shape counts once, however often it's played.
+- A song with no chords gets no heading, unless `--from` gives its key.
