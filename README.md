@@ -44,8 +44,8 @@ can't be read or the sheet can't be written, and with 2 for a mistake in the opt
 - Every root and bass note moves by the same number of semitones, which takes the song from its old
   key to the one that was asked for, less the capo's fret. The words, the chords' places in them and
   the rest of each chord's name don't change.
-- A shifted root that's in the new key's scale has the scale's spelling. No other root is called E#,
-  B#, Cb or Fb, and no shifted root or bass has a double sharp or flat.
+- When a chord is shifted to a key, a root that's in that key's scale gets the scale's spelling. No
+  other root is called E#, B#, Cb or Fb, and no root or bass gets a double sharp or flat.
 - No allowed fret leaves fewer unfamiliar shapes than the chosen one, and no lower fret leaves as few.
 - In the columns that the layout chooses, a chord never touches a later chord, and letters never
   overlap. Wrapping loses and reorders nothing, and only a row's first letter or chord can pass the
@@ -53,6 +53,8 @@ can't be read or the sheet can't be written, and with 2 for a mistake in the opt
 
 ## What's only tested
 - Reading chords and keys, deciding which names are the same shape, and printing names and the heading.
+- Handing each step the right things: the song's chords to the capo search, and the key of the shapes
+  to the spelling when there's a capo.
 - Guessing the key, which can be wrong for a song that changes key or avoids its home chord.
 - The choice between a sharp and a flat for bass notes, and for roots outside the key.
 - Pairing each chord with its syllable, measuring letters, choosing where rows end, and drawing the

@@ -57,6 +57,8 @@ fn shift_song(song: Song, old_key: Key, new_key: Key) -> Song {
 }
 
 fn target_key(old_key: Key, shift: Shift) -> Key {
+  claim fails == (shift is :to_key(asked) and asked.mode != old_key.mode)
+
   match shift {
     :by_semitones(semitones) => old_key.shifted(semitones)
     :to_key(asked) if asked.mode == old_key.mode => asked
@@ -101,6 +103,16 @@ pub fn arrange(song: Song, request: Request) -> Arrangement? {
 
   claim if succeeds and result is some(arranged) and request.from is some(given) {
     arranged.old_key == given
+  }
+
+  // A request is never ignored, and only `to_key` can be refused.
+  claim if fails { request.shift is some(:to_key(_)) }
+  claim if succeeds and result is none {
+    (request.shift is none and request.player is none) or song.chords().is_empty()
+  }
+
+  claim if succeeds and result is some(arranged) {
+    (arranged.capo is none) == (request.player is none)
   }
 
   if request.shift is none and request.player is none { return none }

@@ -40,6 +40,8 @@ fn score(key: Key, distinct: [Chord], first: Chord, last: Chord) -> Int {
 
 // Returns none if there are no chords. A tie goes to the key whose home chord is played first.
 pub fn key_of(chords: [Chord]) -> Key? {
+  claim (result is none) == chords.is_empty()
+
   first = try chords.first()
   last = try chords.last()
   var distinct = List<Chord>(), seen = Set<(note.Pitch, Int)>()

@@ -25,7 +25,13 @@ pub fn Key.on(tonic: Note, mode: Mode) -> Key {
   Key { signature, mode }
 }
 
-pub fn Key.tonic(self) -> Note { note.at_fifths(@signature + @mode.tonic) }
+pub fn Key.tonic(self) -> Note {
+  // With no sharps or flats it's C or A, and each sharp raises it by a fifth.
+  claim result.pitch() == ((if @mode is :major { 0 } else { 9 }) + 7 * @signature).floor_mod(12)
+  claim result.fifths() == (if @mode is :major { 0 } else { 3 }) + @signature
+
+  note.at_fifths(@signature + @mode.tonic)
+}
 
 pub fn Key.shifted(self, semitones: Int) -> Key {
   claim result.tonic().pitch() == (@tonic().pitch() + semitones).floor_mod(12)
