@@ -29,8 +29,8 @@
 - Rows end between words. A word that's wider than the page is cut where a chord starts, or else at
   the edge. An indent is kept on a line's first row, if the first word fits after it.
 - A row of chords with no words gets an empty line below it if words with no chords come next.
-- Tabs stop at every eighth column of the words. Other control characters and direction marks are
-  shown as �. Words are set from left to right.
+- Tabs stop at every eighth column of the words, and one in a chord's name is a space. Other control
+  characters and direction marks are shown as �. Words are set from left to right.
 - Chords stay as they were written unless there's a `--to`, a `--by` or a capo. `--by 0` respells them.
 - `--by` and the capo choose Db, F#, Ebm and G#m over C#, Gb, D#m and Abm, and a whole octave keeps
   the key's name. `--to` takes the key as given, but one such as A#, which needs double signs, becomes Bb.

@@ -8,7 +8,17 @@ const tab_stop = 8
 // Text, and the number of columns that it takes in a terminal.
 pub data Label { text: Text, width: Size }
 
-fn label(text: Str) -> Label { Label { text, width: unicode.display_width(text) } }
+// A tab or any other control character would move the cursor, and so what's printed after it.
+fn label(written: Str) -> Label {
+  text = if written.has('\t') {
+    printf.replace_control_chars(written.replace("\t", " "))
+  } else {
+    printf.replace_control_chars(written)
+  }
+
+  width = unicode.display_width(text)
+  Label { text, width }
+}
 
 // One letter of the lyric, with its accents, and the chord that starts on it. The two share a cell
 // so that nothing can move one without the other. A chord with no syllable has an empty letter.
@@ -33,7 +43,7 @@ pub fn cells_of(line: Line) -> List<Cell> {
       changes = changes[1..]
     }
 
-    letter = label(if grapheme == "\t" { " " } else { printf.replace_control_chars(grapheme) })
+    letter = label(grapheme)
     cells.push(Cell { letter, chord })
     column += letter.width
     while grapheme == "\t" and column % tab_stop != 0 {

@@ -46,6 +46,12 @@ test "a control character can't move the cursor" {
   expect drawn("\u{1b}[2J[G]la") == ["    G", "\u{fffd}[2Jla"]
 }
 
+test "a control character in a chord's name can't move the chords after it" {
+  expect drawn("[C7(b9,\t#11)]la [G]la") == ["C7(b9, #11) G", "la          la"]
+  expect drawn("[C7(b9,{each("\r", "\u{c}")}#11)]la [G]la")
+    == ["C7(b9,\u{fffd}#11) G", "la          la"]
+}
+
 test "chords and words wrap together, between words" {
   expect drawn("A[G]mazing [G7]grace, how [C]sweet the [G]sound", 18)
     == [" G      G7", "Amazing grace, how", "C         G", "sweet the sound"]
