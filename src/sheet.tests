@@ -1,3 +1,4 @@
+import ./reading { Piece }
 import ./song
 
 fn drawn(text: Str, width: PageWidth = 80) -> List<Text> {
@@ -42,6 +43,13 @@ test "columns are counted as a terminal shows them" {
   expect drawn("la\t[G]la") == ["        G", "la      la"]
 }
 
+test "a tab goes to the next eighth column of the words" {
+  expect drawn("\t\t[G]o") == ["{" ".repeat(16)}G", "{" ".repeat(16)}o"]
+  expect drawn("1234567\to") == ["1234567 o"]
+  expect drawn("12345678\to") == ["12345678        o"]
+  expect drawn("さe\u{301}[G]\to") == ["   G", "さe\u{301}     o"]
+}
+
 test "a control character can't move the cursor" {
   expect drawn("\u{1b}[2J[G]la") == ["    G", "\u{fffd}[2Jla"]
 }
@@ -77,81 +85,30 @@ test "an indent gives way to the first word" { expect drawn("      hello", 8) ==
 
 test "the widest page doesn't wrap" { expect drawn("[G]la la", Int.max_value()) == ["G", "la la"] }
 
-// Chords begin with capitals and the words have none, so a reader can tell their lines apart.
-table Piece   | text: Str | is_chord: Bool = false {
-  short_chord | "G"       | true
-  long_chord  | "F#m7b5"  | true
-  letter      | "o"
-  syllable    | "lah"
-  wide        | "さ"
-  space       | " "
-  label       | "[x2]"
-}
-
-// The letters that a singer reads, and each chord with the count of letters before its own.
-data Reading { letters: List<Char> = [], chords: List<(Text, Int)> = [] }
-
-fn columns_of(c: Char) -> Int {
-  if c == 'さ' { 2 } else { 1 }
-}
-
-fn is_sung(c: Char) -> Bool { c is not ' ' | '-' }
-
-fn is_chord_line(line: Str) -> Bool { line.trim().get(0) is some('A'..='G') }
-
-// Reads a printed sheet by eye. Chords that touched would be read as one name. Returns with it
-// whether each chord has a letter starting directly below it.
-fn read_sheet(lines: [Text]) -> (Reading, List<Bool>) {
-  var reading = Reading {}, is_on_letter = List<Bool>()
-  for at, line in lines {
-    if not is_chord_line(line) {
-      reading.letters.append(line.char_list().filter(is_sung))
-      continue
-    }
-
-    var starts = List<Int>(), column = 0
-    if lines.get(at + 1) is some(below) and not is_chord_line(below) {
-      for c in below.chars {
-        if is_sung(c) { starts.push(column) }
-        column += columns_of(c)
-      }
-    }
-
-    column = 0
-    for name in line.split(' ') {
-      if not name.is_empty() {
-        reading.chords.push((name, reading.letters.size + starts.count(start => start < column)))
-        is_on_letter.push(starts.has(column))
-      }
-
-      column += name.size + 1
-    }
-  }
-
-  (reading, is_on_letter)
-}
-
 type NarrowPage = Int where 1 <= it <= 30
 
+fn expect_read_back(lines: [List<Piece>], width: PageWidth) {
+  sheet = draw(song.parse(reading.song_text(lines)), width)
+  written = lines.flat_map(pieces => pieces.filter(piece => piece.is_chord))
+  expect reading.expect_singable(sheet.lines(), lines, width)
+    == written.map(piece => "{piece.text}")
+}
+
 test "a singer reads from the sheet what the leader wrote" (
-  pieces: List<Piece>,
+  lines: List<List<Piece>>,
   width: NarrowPage,
 ) {
-  var text = "", written = Reading {}, has_syllable = List<Bool>()
-  for at, piece in pieces {
-    if piece.is_chord {
-      text.add("[{piece.text}]")
-      written.chords.push((piece.text, written.letters.size))
-      has_syllable.push(pieces.get(at + 1) is some(:letter | :syllable | :wide | :label))
-    } else {
-      text.add(piece.text)
-      written.letters.append(piece.text.char_list().filter(is_sung))
-    }
-  }
+  expect_read_back(lines, width)
+}
 
-  lines = drawn(text, width)
-  expect read_sheet(lines) == (written, has_syllable)
-  for line in lines {
-    expect line.char_list().sum(columns_of) <= width or line == "F#m7b5" or line == "さ"
+test "any three pieces are read back, above a line of plain words" {
+  for first in Piece.all {
+    for second in Piece.all {
+      for third in Piece.all {
+        for width in [1, 4, 9, 30] {
+          expect_read_back([[first, second, third], [:syllable]], width)
+        }
+      }
+    }
   }
 }

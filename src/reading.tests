@@ -1,0 +1,142 @@
+// Makes up songs, and reads their sheets back by eye. It uses none of the program's code.
+
+// Chords begin with capitals and the words have none, so a reader can tell their lines apart.
+pub table Piece | text: Str | is_chord: Bool = false {
+  short_chord   | "G"       | true
+  long_chord    | "F#m7b5"  | true
+  slash_chord   | "E♭/B♭"   | true
+  letter        | "o"
+  syllable      | "lah"
+  accented      | "e\u{301}"
+  wide          | "さ"
+  hyphen        | "-"
+  escape        | "\u{1b}"
+  space         | " "
+  tab           | "\t"
+  label         | "[x2]"
+}
+
+pub fn song_text(lines: [List<Piece>]) -> Text {
+  lines.map(pieces => pieces.map(as_typed).join("") + "\n").join("")
+}
+
+fn as_typed(piece: Piece) -> Text {
+  if piece.is_chord { "[{piece.text}]" } else { piece.text }
+}
+
+// Cuts text into letters, each with its accent.
+fn letters_of(text: Str) -> List<Text> {
+  var letters = List<Text>()
+  for c in text.chars {
+    if c == '\u{301}' { letters[letters.size - 1].push_char(c) } else { letters.push("{c}") }
+  }
+
+  letters
+}
+
+fn columns_of(text: Str) -> Int {
+  letters_of(text).sum(letter => if letter == "さ" { 2 } else { 1 })
+}
+
+fn is_latin(letter: Str) -> Bool { letter[0] is 'a'..='z' }
+
+fn is_chord_line(line: Str) -> Bool { line.trim().get(0) is some('A'..='G') }
+
+// What the leader put between a letter and the one before it.
+type Gap = nothing | space | line_break
+data Letter { text: Text, gap: Gap }
+
+// Where a chord is played: after so many letters, and on the next one or else before it.
+data Cue { letters_before: Int, has_syllable: Bool }
+
+fn read_song(lines: [List<Piece>]) -> (List<Letter>, List<Cue>) {
+  var letters = List<Letter>(), cues = List<Cue>()
+  for pieces in lines {
+    var gap = Gap.line_break
+    for at, piece in pieces {
+      if piece.is_chord {
+        has_syllable =
+          pieces.get(at + 1) is some(next) and not next.is_chord and next is not :space | :tab
+        cues.push(Cue { letters_before: letters.size, has_syllable })
+      } else if piece is :space | :tab {
+        if gap is :nothing { gap = :space }
+      } else {
+        for text in letters_of(if piece is :escape { "\u{fffd}" } else { piece.text }) {
+          letters.push(Letter { text, gap })
+          gap = :nothing
+        }
+      }
+    }
+  }
+
+  (letters, cues)
+}
+
+// A letter or a chord's name, where it's printed.
+data Mark { text: Text, row: Int, column: Int }
+
+// Returns the letters and the chords. Chords that touched would be read as one name.
+fn read_marks(sheet: [Str]) -> (List<Mark>, List<Mark>) {
+  var letters = List<Mark>(), chords = List<Mark>()
+  for row, line in sheet {
+    var column = 0
+    if is_chord_line(line) {
+      for text in line.split(' ') {
+        if not text.is_empty() { chords.push(Mark { text, row, column }) }
+        column += columns_of(text) + 1
+      }
+    } else {
+      for text in letters_of(line) {
+        if text != " " { letters.push(Mark { text, row, column }) }
+        column += columns_of(text)
+      }
+    }
+  }
+
+  (letters, chords)
+}
+
+// Expects the marks to be the song's letters, in the same words and lines, with hyphens added only
+// inside a word. Returns them without the added hyphens.
+fn expect_words(marks: [Mark], letters: [Letter]) -> List<Mark> {
+  var found = List<Mark>()
+  for at, mark in marks {
+    expect found.size < letters.size
+    letter = letters[found.size]
+    is_mid_word =
+      letter.gap is :nothing and is_latin(letters[found.size - 1].text) and is_latin(letter.text)
+    if mark.text == letter.text {
+      found.push(mark)
+    } else {
+      expect mark.text == "-" and is_mid_word
+    }
+
+    if at > 0 and marks[at - 1].row == mark.row {
+      is_touching = marks[at - 1].column + columns_of(marks[at - 1].text) == mark.column
+      expect letter.gap is not :line_break
+      if is_touching { expect letter.gap is :nothing } else { expect not is_mid_word }
+    }
+  }
+
+  expect found.size == letters.size
+  found
+}
+
+// Expects the sheet to fit the page, and to have the song's words with a chord wherever the song
+// has one. Returns the names of those chords.
+pub fn expect_singable(sheet: [Str], lines: [List<Piece>], page_width: Int) -> List<Text> {
+  (letters, cues) = read_song(lines)
+  (marks, chords) = read_marks(sheet)
+  sung = expect_words(marks, letters)
+  expect cues == chords.map(chord => Cue {
+    letters_before: sung.count(mark => (mark.row, mark.column) < (chord.row + 1, chord.column)),
+    has_syllable: sung.any(mark => (mark.row, mark.column) == (chord.row + 1, chord.column)),
+  })
+
+  names = chords.map(chord => chord.text)
+  for line in sheet {
+    expect columns_of(line) <= page_width or names.any(name => name == line) or line == "さ"
+  }
+
+  names
+}
