@@ -1,5 +1,6 @@
 // These tests run the real main on a simulated machine.
 import server/scenarios { CommandResult, run_command }
+import ./reading { Piece }
 
 const grace = "A[G]mazing [G7]grace, how [C]sweet the [G]sound\n"
 
@@ -121,5 +122,78 @@ test "a mistake in the capo's options is refused" with scenarios {
       == refused(2, "--max-capo needs --knows (see --help)")
     expect run_command("grace.txt -k G --max-capo 12")
       == refused(2, "--max-capo: has to be from 0 to 11 (see --help)")
+  })
+}
+
+// A chord or a key as it's heard, worked out from its name without the program's help.
+data Sound { root: Int, suffix: Text, bass: Int }
+
+fn read_pitch(name: Str) -> (Int, Str) {
+  natural = "C.D.EF.G.A.B".bytes.find(name[0]) else panic("{name} isn't a note")
+  if name[1..].strip_prefix("#") is some(rest) { return (natural + 1, rest) }
+  if name[1..].strip_prefix("b") is some(rest) { return (natural - 1, rest) }
+  if name[1..].strip_prefix("♭") is some(rest) { return (natural - 1, rest) }
+  (natural, name[1..])
+}
+
+fn sound_of(name: Str, raised_by: Int = 0) -> Sound {
+  (upper, lower) = name.cut('/')
+  (root, suffix) = read_pitch(upper)
+  (bass, _) = read_pitch(lower else upper)
+  Sound { root: (root + raised_by).floor_mod(12), suffix, bass: (bass + raised_by).floor_mod(12) }
+}
+
+fn first_of_each_sound(names: [Text], known: [Text], raised_by: Int = 0) -> List<Text> {
+  var found = List<Text>(), heard = known.map(name => sound_of(name))
+  for name in names {
+    if not heard.has(sound_of(name, raised_by)) { found.push(name) }
+    heard.push(sound_of(name, raised_by))
+  }
+
+  found
+}
+
+const usual_keys = ["C", "Db", "D", "Eb", "E", "F", "F#", "G", "Ab", "A", "Bb", "B"]
+
+fn key_above_g(semitones: Int) -> Text { usual_keys[(7 + semitones).floor_mod(12)] }
+
+const shapes = ["C", "D", "A#", "Bm7b5", "Dbm7b5", "Am7b5", "C/G", "Gb/Db"]
+
+type KnownShape = Int where 0 <= it < 8
+type NarrowPage = Int where 1 <= it <= 30
+
+test "the heading and the shapes on a sheet are right for its song and its player" (
+  lines: List<List<Piece>>,
+  semitones: i8,
+  known_shapes: List<KnownShape>,
+  max_fret: Fret,
+  width: NarrowPage,
+) with scenarios {
+  with_tool(() => {
+    known = known_shapes.map(at => "{shapes[at]}")
+    options = "-f G -b {semitones} -k '{known.join(",")}' --max-capo {max_fret} -w {width}"
+    run = run_command(options, input: reading.song_text(lines))
+    expect (run.exit_code, run.stderr) == (0, "")
+    (heading, some(body)) = run.stdout.cut_text("\n\n") else panic("there's no heading")
+    shown = reading.expect_singable(body.lines(), lines, width)
+
+    written = reading.chord_names(lines)
+    counts = List.filled_by(max_fret + 1, tried => {
+      first_of_each_sound(written, known, Int(semitones) - tried).size
+    })
+
+    fret = counts.find_min_by(count => count) else panic("fret 0 is always tried")
+    expect shown.map(name => sound_of(name, fret)) == written.map(name => sound_of(name, semitones))
+
+    key = if semitones % 12 == 0 { "G" } else { "{key_above_g(semitones)} (from G)" }
+    played_in = key_above_g(Int(semitones) - fret)
+    position = if fret == 0 { "none" } else { "fret {fret} (play in {played_in})" }
+    unknown = first_of_each_sound(shown, known)
+    listed = if unknown.is_empty() { "none" } else { unknown.join(", ") }
+    expected = "Key: {key} Capo: {position} Unfamiliar shapes: {listed}"
+
+    // A narrow page may cut the heading anywhere.
+    expect heading.words().list().join("") == expected.replace(" ", "")
+    expect heading.lines().all(line => line.size <= width)
   })
 }

@@ -20,6 +20,10 @@ pub fn song_text(lines: [List<Piece>]) -> Text {
   lines.map(pieces => pieces.map(as_typed).join("") + "\n").join("")
 }
 
+pub fn chord_names(lines: [List<Piece>]) -> List<Text> {
+  lines.flat_map(pieces => pieces.filter(piece => piece.is_chord)).map(piece => "{piece.text}")
+}
+
 fn as_typed(piece: Piece) -> Text {
   if piece.is_chord { "[{piece.text}]" } else { piece.text }
 }

@@ -89,9 +89,7 @@ type NarrowPage = Int where 1 <= it <= 30
 
 fn expect_read_back(lines: [List<Piece>], width: PageWidth) {
   sheet = draw(song.parse(reading.song_text(lines)), width)
-  written = lines.flat_map(pieces => pieces.filter(piece => piece.is_chord))
-  expect reading.expect_singable(sheet.lines(), lines, width)
-    == written.map(piece => "{piece.text}")
+  expect reading.expect_singable(sheet.lines(), lines, width) == reading.chord_names(lines)
 }
 
 test "a singer reads from the sheet what the leader wrote" (
