@@ -34,23 +34,33 @@ spec fn song_has_moved(moved: Song, song: Song, semitones: Int) -> Bool {
     and every at, line in song.lines { line_has_moved(moved.lines[at], line, semitones) }
 }
 
+spec fn line_is_spelled_for(line: Line, key: Key) -> Bool {
+  every change in line.changes { transpose.is_spelled_for(change.chord, key) }
+}
+
+spec fn song_is_spelled_for(song: Song, key: Key) -> Bool {
+  every line in song.lines { line_is_spelled_for(line, key) }
+}
+
 spec fn distance(from: Key, to: Key) -> Int { to.tonic().pitch() - from.tonic().pitch() }
 
 fn shift_change(change: Change, semitones: Int, new_key: Key) -> Change {
   claim result.at == change.at and transpose.has_moved(result.chord, change.chord, semitones)
+  claim transpose.is_spelled_for(result.chord, new_key)
 
   chord = transpose.shift(change.chord, semitones, new_key)
   Change { at: change.at, name: "{chord}", chord }
 }
 
 fn shift_line(line: Line, semitones: Int, new_key: Key) -> Line {
-  claim line_has_moved(result, line, semitones)
+  claim line_has_moved(result, line, semitones) and line_is_spelled_for(result, new_key)
 
   Line { ..line, changes: line.changes.map(change => shift_change(change, semitones, new_key)) }
 }
 
 fn shift_song(song: Song, old_key: Key, new_key: Key) -> Song {
   claim song_has_moved(result, song, distance(old_key, new_key))
+  claim song_is_spelled_for(result, new_key)
 
   semitones = new_key.tonic().pitch() - old_key.tonic().pitch()
   Song { lines: song.lines.map(line => shift_line(line, semitones, new_key)) }
@@ -71,6 +81,13 @@ fn with_capo(take sounding: Arrangement, player: Player) -> Arrangement {
   claim result.capo is some(advice)
     and advice.fret == capo.best_fret((old sounding).song.chords(), player)
     and song_has_moved(result.song, (old sounding).song, -advice.fret)
+  claim result.capo is some(advice)
+    and advice.key == result.key.shifted(-advice.fret)
+    and if advice.fret == 0 {
+      identical(result.song, old sounding.song)
+    } else {
+      song_is_spelled_for(result.song, advice.key)
+    }
 
   fret = capo.best_fret(sounding.song.chords(), player)
   key = sounding.key.shifted(-fret)
@@ -105,8 +122,32 @@ pub fn arrange(song: Song, request: Request) -> Arrangement? {
     arranged.old_key == given
   }
 
-  // A request is never ignored, and only `to_key` can be refused.
-  claim if fails { request.shift is some(:to_key(_)) }
+  // The chords are spelled for the key that they're played in. With no shift and no capo, they're
+  // left as they were written.
+  claim if succeeds and result is some(arranged) {
+    if request.shift is none and (arranged.capo?.fret else 0) == 0 {
+      identical(arranged.song, song)
+    } else {
+      song_is_spelled_for(arranged.song, arranged.capo?.key else arranged.key)
+    }
+  }
+
+  // The capo raises the key that's played to the one that's heard.
+  claim if succeeds and result is some(arranged) and arranged.capo is some(advice) {
+    distance(advice.key, arranged.key).floor_mod(12) == advice.fret
+      and advice.key.mode == arranged.key.mode
+      and (advice.fret > 0 or advice.key == arranged.key)
+  }
+
+  claim if succeeds and result is some(arranged) { arranged.key.mode == arranged.old_key.mode }
+
+  // A request is never ignored, and only a key in the other mode is refused.
+  claim if fails {
+    request.shift is some(:to_key(asked))
+      and (request.from else guess.key_of(song.chords())) is some(old_key)
+      and asked.mode != old_key.mode
+  }
+
   claim if succeeds and result is none {
     (request.shift is none and request.player is none) or song.chords().is_empty()
   }

@@ -37,6 +37,13 @@ pub fn Key.shifted(self, semitones: Int) -> Key {
   claim result.tonic().pitch() == (@tonic().pitch() + semitones).floor_mod(12)
   claim result.mode == @mode
 
+  // An octave keeps the key's name. Any other shift gives at most five signs, or else F# or Ebm.
+  claim if semitones % 12 == 0 {
+    result == self
+  } else {
+    -5 <= result.signature <= 5 or result.signature == if @mode is :major { 6 } else { -6 }
+  }
+
   if semitones % 12 == 0 { self } else { usual_key(note.raise(@tonic().pitch(), semitones), @mode) }
 }
 

@@ -15,6 +15,12 @@ pub table Triad | third: Int? | fifth: Int {
 }
 
 pub fn triad_of(tones: Tones) -> Triad {
+  // With both thirds, as in C7#9, the chord is major. A plain fifth outweighs an altered one.
+  claim (result is :major | :augmented) == tones[4]
+  claim (result is :thirdless) == not (tones[3] or tones[4])
+  claim (result is :augmented) == (tones[4] and tones[8] and not tones[7])
+  claim (result is :diminished) == (tones[3] and tones[6] and not (tones[4] or tones[7]))
+
   if tones[4] {
     if tones[8] and not tones[7] { :augmented } else { :major }
   } else if tones[3] {

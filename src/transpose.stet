@@ -23,9 +23,7 @@ table flattest_root(triad: Triad) -> Int {
 }
 
 fn spell_root(pitch: Pitch, triad: Triad, key: Key) -> Note {
-  claim result.pitch() == pitch and -1 <= result.accidental <= 1
-  claim follows_scale(result, key)
-  claim if is_white_with_sign(result) { is_in_scale(result, key) }
+  claim result.pitch() == pitch and note_suits(result, key) and has_usual_sign(result, triad, key)
 
   key.scale_note(pitch) else outside_note(pitch, key.signature + flattest_root(triad))
 }
@@ -39,7 +37,7 @@ fn chord_note(pitch: Pitch, root: Note, distance: Int?) -> Note? {
 
 // A bass that's the chord's own third or fifth is spelled as that, as in E/G# and never E/Ab.
 fn spell_bass(pitch: Pitch, root: Note, triad: Triad, key: Key) -> Note {
-  claim result.pitch() == pitch and -1 <= result.accidental <= 1
+  claim result.pitch() == pitch and bass_suits(result, root, triad, key)
 
   if chord_note(pitch, root, triad.third) is some(third) { return third }
   if chord_note(pitch, root, triad.fifth) is some(fifth) { return fifth }
@@ -86,14 +84,58 @@ spec fn is_white_with_sign(note: Note) -> Bool {
   note.accidental != 0 and note.pitch() is 0 | 2 | 4 | 5 | 7 | 9 | 11
 }
 
+// Nobody has to read a double sign, or a note such as Cb in a key that doesn't have it.
+spec fn note_suits(note: Note, key: Key) -> Bool {
+  -1 <= note.accidental <= 1
+    and follows_scale(note, key)
+    and if is_white_with_sign(note) { is_in_scale(note, key) }
+}
+
+// Whether a root on a black piano key outside the scale has the sign that its like has in C major:
+// Db Eb F# Ab Bb, or C#m Ebm F#m G#m Bbm, or always a sharp if the chord is diminished.
+spec fn has_usual_sign(root: Note, triad: Triad, key: Key) -> Bool {
+  major_tonic = key.tonic().pitch() + if key.mode is :minor { 3 } else { 0 }
+  step = (root.pitch() - major_tonic).floor_mod(12)
+  is_sharp = triad is :diminished or step == 6 or (triad is :minor and step is 1 | 8)
+  root.accidental == 0 or is_in_scale(root, key) or (root.accidental > 0) == is_sharp
+}
+
+// How many letters above the root a note should be, if it sounds like the chord's third or fifth.
+spec fn letters_above(note: Note, root: Note, triad: Triad) -> Int? {
+  third = if triad is :minor | :diminished { 3 } else { 4 }
+  fifth = if triad is :diminished { 6 } else if triad is :augmented { 8 } else { 7 }
+  if triad is not :thirdless and is_above(note, root, third) { return 2 }
+  if is_above(note, root, fifth) { 4 } else { none }
+}
+
+// A bass that's the chord's third or fifth has that letter, if one sign is enough. Any other suits
+// the key.
+spec fn bass_suits(bass: Note, root: Note, triad: Triad, key: Key) -> Bool {
+  letters = letters_above(bass, root, triad) else return note_suits(bass, key)
+  letter = (Int(root.letter) + letters).floor_mod(7)
+  sharps = (bass.pitch() - [0, 2, 4, 5, 7, 9, 11][letter]).floor_mod(12)
+  if sharps is 11 | 0 | 1 { Int(bass.letter) == letter } else { note_suits(bass, key) }
+}
+
+pub spec fn is_spelled_for(chord: Chord, key: Key) -> Bool {
+  opaque
+
+  note_suits(chord.root, key)
+    and has_usual_sign(chord.root, chord.triad(), key)
+    and if chord.bass is some(bass) { bass_suits(bass, chord.root, chord.triad(), key) }
+}
+
 pub fn shift(chord: Chord, semitones: Int, new_key: Key) -> Chord {
   claim has_moved(result, chord, semitones)
-  claim follows_scale(result.root, new_key)
+  claim is_spelled_for(result, new_key)
 
   // Nobody has to read a double sign, or a root such as Cb in a key that doesn't have it.
   claim -1 <= result.root.accidental <= 1
   claim if result.bass is some(bass) { -1 <= bass.accidental <= 1 }
   claim if is_white_with_sign(result.root) { is_in_scale(result.root, new_key) }
+
+  // One pitch never has two names in a chord, as in G#/Ab.
+  claim if result.bass is some(bass) and bass.pitch() == result.root.pitch() { bass == result.root }
   claim never panics
 
   triad = chord.triad()
