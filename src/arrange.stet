@@ -3,8 +3,10 @@ import ./capo { Fret, Player }
 import ./chord { Chord }
 import ./guess
 import ./key { Key }
-import ./song { Change, Line, Song }
+import ./song { Change, Line, Song, chords_in }
 import ./transpose
+
+part proofs/arrange
 
 pub type Shift = to_key(Key) | by_semitones(Int)
 
@@ -89,6 +91,11 @@ fn with_capo(take sounding: Arrangement, player: Player) -> Arrangement {
       song_is_spelled_for(result.song, advice.key)
     }
 
+  claim result.capo is some(advice)
+    and capo.is_best(advice.fret, chords_in(old sounding.song.lines), player, 0)
+    and advice.unfamiliar == capo.to_learn(chords_in(result.song.lines), player.known, 0)
+    and capo.lists_unknown(advice.unfamiliar, chords_in(result.song.lines), player.known)
+
   fret = capo.best_fret(sounding.song.chords(), player)
   key = sounding.key.shifted(-fret)
   song = if fret == 0 { sounding.song } else { shift_song(sounding.song, sounding.key, key) }
@@ -141,6 +148,17 @@ pub fn arrange(song: Song, request: Request) -> Arrangement? {
 
   claim if succeeds and result is some(arranged) { arranged.key.mode == arranged.old_key.mode }
 
+  // The capo is the best one for the song in its new key. The unfamiliar shapes are those on the
+  // sheet that the player doesn't know, and there are as many as were counted for that fret.
+  claim if succeeds and result is some(arranged) and request.player is some(player) {
+    written = chords_in(song.lines)
+    shift = distance(arranged.old_key, arranged.key)
+    arranged.capo is some(advice)
+      and capo.is_best(advice.fret, written, player, shift)
+      and capo.lists_unknown(advice.unfamiliar, chords_in(arranged.song.lines), player.known)
+      and advice.unfamiliar.size == capo.to_learn(written, player.known, advice.fret - shift).size
+  }
+
   // A request is never ignored, and only a key in the other mode is refused.
   claim if fails {
     request.shift is some(:to_key(asked))
@@ -165,11 +183,45 @@ pub fn arrange(song: Song, request: Request) -> Arrangement? {
     Arrangement { song, old_key, key: old_key }
   }
 
-  if request.player is some(player) { with_capo(sounding, player) } else { sounding }
+  player = request.player else return sounding
+  spec heard = sounding.song
+  arranged = with_capo(sounding, player)
+  proof advice_fits_written_song(
+    song,
+    heard,
+    arranged.song,
+    player,
+    distance(old_key, arranged.key),
+    arranged.capo?.fret else 0,
+  )
+  arranged
 }
 
 // The lines that go above the song. They name the old key, so that a wrong guess is noticed.
 pub fn Arrangement.heading(self) -> List<Text> {
+  claim result.size == if @capo is none { 1 } else { 3 }
+  claim if @key == @old_key {
+    result[0] == "Key: {@key}"
+  } else {
+    result[0] == "Key: {@key} (from {@old_key})"
+  }
+
+  claim if @capo is some(advice) {
+    if advice.fret == 0 {
+      result[1] == "Capo: none"
+    } else {
+      result[1] == "Capo: fret {advice.fret} (play in {advice.key})"
+    }
+  }
+
+  claim if @capo is some(advice) {
+    if advice.unfamiliar.is_empty() {
+      result[2] == "Unfamiliar shapes: none"
+    } else {
+      result[2] == "Unfamiliar shapes: " + advice.unfamiliar.map(found => found.text()).join(", ")
+    }
+  }
+
   key_line = if @key == @old_key { "Key: {@key}" } else { "Key: {@key} (from {@old_key})" }
   advice = @capo else return [key_line]
   names = advice.unfamiliar.map(found => "{found}").join(", ")

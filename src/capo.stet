@@ -2,6 +2,9 @@
 import ./chord { Chord }
 import ./note { Pitch }
 import ./quality { Tones }
+import ./transpose
+
+part proofs/capo
 
 // From the twelfth fret on, the same shapes come round again.
 pub const last_fret = 11
@@ -13,6 +16,9 @@ pub type Fret = Int where 0 <= it <= last_fret, "has to be from 0 to 11"
 pub data Shape { root: Pitch, tones: Tones, bass: Pitch }
 
 pub fn shape_of(chord: Chord) -> Shape {
+  claim result.root == chord.root.pitch() and result.tones == chord.tones
+  claim result.bass == if chord.bass is some(bass) { bass.pitch() } else { result.root }
+
   Shape { root: chord.root.pitch(), tones: chord.tones, bass: (chord.bass else chord.root).pitch() }
 }
 
@@ -27,13 +33,44 @@ fn fingering(sound: Shape, fret: Fret) -> Shape {
 spec fn can_play(sound: Shape, known: [Shape], fret: Int) -> Bool {
   any shape in known {
     shape.tones == sound.tones
-      and (shape.root + fret) % 12 == sound.root
-      and (shape.bass + fret) % 12 == sound.bass
+      and (shape.root + fret).floor_mod(12) == sound.root
+      and (shape.bass + fret).floor_mod(12) == sound.bass
   }
 }
 
 spec fn left_to_learn(sounds: [Shape], known: [Shape], fret: Int) -> Int {
   sounds.count(sound => not can_play(sound, known, fret))
+}
+
+// The first chord of each shape that the player would have to learn, if their shapes sounded
+// `semitones` higher.
+pub spec fn to_learn(chords: [Chord], known: [Shape], semitones: Int) -> [Chord] {
+  last = chords.last() else return []
+  earlier = chords[..chords.size - 1]
+  is_new = not earlier.any(chord => shape_of(chord) == shape_of(last))
+  found = to_learn(earlier, known, semitones)
+  if is_new and not can_play(shape_of(last), known, semitones) { found + [last] } else { found }
+}
+
+// Whether no allowed fret leaves fewer shapes to learn, and no lower one as few, when the chords
+// are to sound `shift` semitones above how they're written.
+pub spec fn is_best(fret: Int, chords: [Chord], player: Player, shift: Int) -> Bool {
+  fret <= player.max_fret and every other_fret in 0..player.max_fret + 1 {
+    chosen = to_learn(chords, player.known, fret - shift).size
+    other = to_learn(chords, player.known, other_fret - shift).size
+    chosen < other or (chosen == other and fret <= other_fret)
+  }
+}
+
+// Whether `listed` has just those of the chords' shapes that aren't known, once each.
+pub spec fn lists_unknown(listed: [Chord], chords: [Chord], known: [Shape]) -> Bool {
+  every found in listed { chords.has(found) and not known.has(shape_of(found)) }
+    and every chord in chords {
+      known.has(shape_of(chord)) or any found in listed { shape_of(found) == shape_of(chord) }
+    }
+    and every later in 0..listed.size {
+      every at in 0..later { shape_of(listed[at]) != shape_of(listed[later]) }
+    }
 }
 
 fn is_familiar(sound: Shape, known: [Shape], fret: Fret) -> Bool {
@@ -58,12 +95,21 @@ fn distinct_shapes(chords: [Chord]) -> List<Shape> {
     every at in 0..later { result[at] != result[later] }
   }
 
-  Set.of(chords.map(shape_of)).keys()
+  claim result == first_shapes(chords)
+
+  var shapes = Set<Shape>()
+  for at, chord in chords {
+    invariant shapes.keys() == first_shapes(chords[..at])
+
+    shapes.add(shape_of(chord))
+  }
+
+  shapes.keys()
 }
 
 // Returns the lowest of the frets that leave the fewest shapes to learn.
 pub fn best_fret(chords: [Chord], player: Player) -> Fret {
-  claim result <= player.max_fret
+  claim is_best(result, chords, player, 0)
   claim every fret in 0..player.max_fret + 1 {
     chosen = left_to_learn(distinct_shapes(chords), player.known, result)
     other = left_to_learn(distinct_shapes(chords), player.known, fret)
@@ -71,6 +117,12 @@ pub fn best_fret(chords: [Chord], player: Player) -> Fret {
   }
 
   sounds = distinct_shapes(chords)
+  prove every fret in 0..12 {
+    left_to_learn(sounds, player.known, fret) == to_learn(chords, player.known, fret).size
+  } by {
+    counts_agree(chords, player.known, fret)
+  }
+
   var best: Fret = 0, fewest = count_unfamiliar(sounds, player.known, 0)
   for fret in 1..player.max_fret + 1 {
     invariant best < fret and fewest == left_to_learn(sounds, player.known, best)
@@ -87,8 +139,17 @@ pub fn best_fret(chords: [Chord], player: Player) -> Fret {
 
 // Returns one chord for each shape that the player doesn't know, in the order that they're played.
 pub fn Player.unfamiliar(self, chords: [Chord]) -> List<Chord> {
+  claim result == to_learn(chords, @known, 0)
+  claim lists_unknown(result, chords, @known) by { to_learn_lists_unknown(chords, @known) }
+
   var found = List<Chord>(), seen = Set.of(@known)
-  for chord in chords {
+  for at, chord in chords {
+    invariant found == to_learn(chords[..at], @known, 0)
+    invariant every shape: Shape {
+      seen.has(shape) == (@known.has(shape) or chords[..at].any(done => shape_of(done) == shape))
+    }
+
+    prove can_play(shape_of(chord), @known, 0) == @known.has(shape_of(chord))
     if seen.add(shape_of(chord)) { found.push(chord) }
   }
 

@@ -9,7 +9,14 @@ pub data Line { lyric: Text, changes: List<Change> = [] }
 
 pub data Song { lines: List<Line> }
 
+pub spec fn chords_in(lines: [Line]) -> [Chord] {
+  last = lines.last() else return []
+  chords_in(lines[..lines.size - 1]) + last.changes.map(change => change.chord)
+}
+
 pub fn Song.chords(self) -> List<Chord> {
+  claim result == chords_in(@lines)
+
   @lines.flat_map(line => line.changes.map(change => change.chord))
 }
 

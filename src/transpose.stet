@@ -61,6 +61,10 @@ pub spec fn has_moved(moved: Chord, chord: Chord, semitones: Int) -> Bool {
     }
 }
 
+pub spec fn have_moved(moved: [Chord], chords: [Chord], semitones: Int) -> Bool {
+  moved.size == chords.size and every at, chord in chords { has_moved(moved[at], chord, semitones) }
+}
+
 spec fn scale_step(key: Key, degree: Int) -> Int {
   require 0 <= degree < 7
 
