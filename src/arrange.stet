@@ -37,7 +37,9 @@ spec fn song_has_moved(moved: Song, song: Song, semitones: Int) -> Bool {
 }
 
 spec fn line_is_spelled_for(line: Line, key: Key) -> Bool {
-  every change in line.changes { transpose.is_spelled_for(change.chord, key) }
+  every change in line.changes {
+    transpose.is_spelled_for(change.chord, key) and change.name == change.chord.spelling()
+  }
 }
 
 spec fn song_is_spelled_for(song: Song, key: Key) -> Bool {
@@ -48,10 +50,9 @@ spec fn distance(from: Key, to: Key) -> Int { to.tonic().pitch() - from.tonic().
 
 fn shift_change(change: Change, semitones: Int, new_key: Key) -> Change {
   claim result.at == change.at and transpose.has_moved(result.chord, change.chord, semitones)
-  claim transpose.is_spelled_for(result.chord, new_key)
+  claim transpose.is_spelled_for(result.chord, new_key) and result.name == result.chord.spelling()
 
-  chord = transpose.shift(change.chord, semitones, new_key)
-  Change { at: change.at, name: "{chord}", chord }
+  change.moved_to(transpose.shift(change.chord, semitones, new_key))
 }
 
 fn shift_line(line: Line, semitones: Int, new_key: Key) -> Line {
@@ -186,14 +187,13 @@ pub fn arrange(song: Song, request: Request) -> Arrangement? {
   player = request.player else return sounding
   spec heard = sounding.song
   arranged = with_capo(sounding, player)
-  proof advice_fits_written_song(
-    song,
-    heard,
-    arranged.song,
-    player,
-    distance(old_key, arranged.key),
-    arranged.capo?.fret else 0,
-  )
+  proof {
+    semitones = distance(old_key, arranged.key)
+    fret = arranged.capo?.fret else 0
+    moves_add_up(song, heard, arranged.song, semitones, fret)
+    advice_fits_written_song(song, heard, arranged.song, player, semitones, fret)
+  }
+
   arranged
 }
 

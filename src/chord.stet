@@ -6,19 +6,63 @@ pub data Chord { root: Note, quality: Text, tones: Tones, bass: Note? }
 
 pub fn Chord.triad(self) -> Triad { quality.triad_of(@tones) }
 
+// Not every slash comes before a bass note: C6/9 has none.
+fn split_bass(text: Str) -> (Str, Note?) {
+  claim if result.1 is none { result.0 == text }
+  claim every bass: Note {
+    slash = text.size - bass.spelling().size - 1
+    if slash >= 0 and text[slash] == '/' and text.bytes[slash + 1..] == bass.spelling() {
+      result.0 == text.bytes[..slash] and result.1 == bass
+    }
+  }
+
+  if text.cut_last('/') is (before_slash, some(after_slash))
+      and note.parse(after_slash) is some(bass) {
+    return (before_slash, bass)
+  }
+
+  (text, none)
+}
+
+// Whether the quality means the chord's tones, and can't be taken for a part of any root or bass.
+pub spec fn Chord.is_readable(self) -> Bool {
+  quality.tones_of(@quality) returns _
+    and quality.tones_of(@quality) == @tones
+    and not note.has_sign_first(@quality)
+    and (@bass is not none or (split_bass(@quality) returns _ and split_bass(@quality).1 is none))
+}
+
+pub spec fn Chord.spelling(self) -> [u8] {
+  upper = @root.spelling() + @quality.bytes
+  if @bass is some(bass) { upper + ['/'] + bass.spelling() } else { upper }
+}
+
 // Returns none if `name` isn't a chord.
 pub fn parse(name: Str) -> Chord? {
-  (root, rest) = try note.read_prefix(name)
+  claim if result is some(chord) { chord.is_readable() }
 
-  // Not every slash comes before a bass note: C6/9 has none.
-  (before_slash, after_slash) = rest.cut_last('/')
-  bass = if after_slash is some(text) { note.parse(text) } else { none }
-  written = if bass is none { rest } else { before_slash }
+  (root, rest) = try note.read_prefix(name)
+  (written, bass) = split_bass(rest)
   tones = try quality.tones_of(written)
+  if not note.starts_with_sign(written) { return Chord { root, quality: written, tones, bass } }
 
   // Without parentheses, F#b5 would be shifted to Gb5, which is a different chord on G flat.
-  starts_with_sign = ["b", "#", "♭", "♯"].any(sign => written.starts_with(sign))
-  Chord { root, quality: if starts_with_sign { "({written})" } else { written }, tones, bass }
+  enclosed = "({written})"
+  Chord { root, tones: try quality.tones_of(enclosed), quality: enclosed, bass }
+}
+
+// A chord's printed name is read as that chord, whatever its root and bass are.
+pub proof fn name_reads_back(chord: Chord, name: Str) {
+  require chord.is_readable(), name == chord.spelling()
+  claim parse(name) == chord
+
+  after_root = name.bytes[chord.root.spelling().size..]
+  prove name.bytes.strip_prefix(chord.root.spelling()) == after_root
+  prove not note.has_sign_first(after_root)
+  prove note.read_prefix(name) is some((root, rest)) and root == chord.root and rest == after_root
+  if note.read_prefix(name) is some((_, rest)) {
+    prove split_bass(rest).0 == chord.quality and split_bass(rest).1 == chord.bass
+  }
 }
 
 pub data NotAChord { name: Text }
@@ -45,6 +89,8 @@ fn push_named(edit chords: List<Chord>, name: Str) {
 
 pub Chord is Shown {
   fn text(self) -> Text {
+    claim result == @spelling()
+
     if @bass is some(bass) { "{@root}{@quality}/{bass}" } else { "{@root}{@quality}" }
   }
 }

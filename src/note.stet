@@ -54,8 +54,21 @@ pub fn first_fifths(pitch: Pitch, flattest: Int) -> Int {
   flattest + (7 * pitch - flattest).floor_mod(12)
 }
 
+pub spec fn Note.spelling(self) -> [u8] {
+  letter = "CDEFGAB".bytes[Int(@letter)]
+  match @accidental {
+    -2 => [letter, 'b', 'b']
+    -1 => [letter, 'b']
+    0 => [letter]
+    1 => [letter, '#']
+    else => [letter, '#', '#']
+  }
+}
+
 pub Note is Shown {
   fn text(self) -> Text {
+    claim result == @spelling()
+
     sign = if @accidental < 0 { "b" } else { "#" }
     "{@letter.symbol}{sign.repeat(@accidental.abs())}"
   }
@@ -75,8 +88,29 @@ const signs: List<(Text, Accidental)> = [
   ("♭", -1),
 ]
 
+pub spec fn has_sign_first(text: [u8]) -> Bool {
+  text.starts_with("#")
+    or text.starts_with("♯")
+    or text.starts_with("𝄪")
+    or text.starts_with("b")
+    or text.starts_with("♭")
+    or text.starts_with("𝄫")
+}
+
+pub fn starts_with_sign(text: Str) -> Bool {
+  claim result == has_sign_first(text)
+
+  signs.any(((sign, _)) => text.starts_with(sign))
+}
+
 // Reads the note that `text` begins with, and returns it with the rest of the text.
 pub fn read_prefix(text: Str) -> (Note, Str)? {
+  claim every note: Note {
+    if text.bytes.strip_prefix(note.spelling()) is some(after) and not has_sign_first(after) {
+      result is some((found, rest)) and found == note and rest == after
+    }
+  }
+
   letter = try Letter.all.first_where(each_letter => text.starts_with(each_letter.symbol))
   after_letter = try text.strip_prefix(letter.symbol)
   for (sign, accidental) in signs {
@@ -87,6 +121,12 @@ pub fn read_prefix(text: Str) -> (Note, Str)? {
 }
 
 pub fn parse(text: Str) -> Note? {
+  claim every note: Note {
+    if text == note.spelling() { result == note }
+  }
+
+  claim if text.ends_with(")") { result is none }
+
   (note, rest) = try read_prefix(text)
   if rest.is_empty() { note } else { none }
 }

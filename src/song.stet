@@ -2,7 +2,22 @@
 import ./chord { Chord }
 
 // A chord that starts `at` this byte of the lyric. `name` is how the sheet shows it.
-pub data Change { at: Size, name: Text, chord: Chord }
+pub type Change { pub readonly at: Size, pub readonly name: Text, pub readonly chord: Chord }
+  // The name that's printed is a name of the chord that's shifted and counted.
+  claim if chord.parse(@name) returns named { named == @chord }
+  claim @chord.is_readable()
+
+// Puts the same kind of chord on other notes, under its new name.
+pub fn Change.moved_to(self, take moved: Chord) -> Change {
+  proved require moved.quality == @chord.quality and moved.tones == @chord.tones
+  proved require (moved.bass is none) == (@chord.bass is none)
+  claim result.at == @at and identical(result.chord, old moved)
+  claim result.name == result.chord.spelling()
+
+  name = "{moved}"
+  proof chord.name_reads_back(moved, name)
+  Change { at: @at, name, chord: moved }
+}
 
 // The lyric has had its chords taken out. The changes are in the order that they're played.
 pub data Line { lyric: Text, changes: List<Change> = [] }

@@ -40,3 +40,8 @@ proof fn advice_fits_written_song(
     capo.moving_keeps_count(sounds, chords, shift, player.known, other)
   }
 }
+
+proof fn moves_add_up(written: Song, heard: Song, played: Song, shift: Int, fret: Int) {
+  require song_has_moved(heard, written, shift), song_has_moved(played, heard, -fret)
+  claim song_has_moved(played, written, shift - fret)
+}
