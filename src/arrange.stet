@@ -58,7 +58,7 @@ fn shift_change(change: Change, semitones: Int, new_key: Key) -> Change {
 fn shift_line(line: Line, semitones: Int, new_key: Key) -> Line {
   claim line_has_moved(result, line, semitones) and line_is_spelled_for(result, new_key)
 
-  Line { ..line, changes: line.changes.map(change => shift_change(change, semitones, new_key)) }
+  line.with_changes(line.changes.map(change => shift_change(change, semitones, new_key)))
 }
 
 fn shift_song(song: Song, old_key: Key, new_key: Key) -> Song {

@@ -1,6 +1,8 @@
 // A song as its leader keeps it: lyrics with chord names in brackets.
 import ./chord { Chord }
 
+part proofs/song
+
 // A chord that starts `at` this byte of the lyric. `name` is how the sheet shows it.
 pub type Change { pub readonly at: Size, pub readonly name: Text, pub readonly chord: Chord }
   // The name that's printed is a name of the chord that's shifted and counted.
@@ -20,7 +22,21 @@ pub fn Change.moved_to(self, take moved: Chord) -> Change {
 }
 
 // The lyric has had its chords taken out. The changes are in the order that they're played.
-pub data Line { lyric: Text, changes: List<Change> = [] }
+pub type Line { pub readonly lyric: Text, pub readonly changes: List<Change> = [] }
+  claim are_in_order(@changes, @lyric.size)
+
+pub spec fn are_in_order(changes: [Change], lyric_size: Int) -> Bool {
+  every later, change in changes {
+    change.at <= lyric_size and every earlier in 0..later { changes[earlier].at <= change.at }
+  }
+}
+
+pub fn Line.with_changes(self, take changes: List<Change>) -> Line {
+  proved require changes.size == @changes.size
+  proved require every index, change in changes { change.at == @changes[index].at }
+
+  Line { lyric: @lyric, changes }
+}
 
 pub data Song { lines: List<Line> }
 
@@ -39,22 +55,87 @@ pub fn Song.with_heading(take self, heading: [Text]) -> Song {
   Song { lines: heading.map(text => Line { lyric: text }) + [Line { lyric: "" }] + @lines }
 }
 
-pub fn parse(text: Str) -> Song { Song { lines: text.lines().map(parse_line) } }
+// The lyric with each chord put back at its place, in brackets.
+spec fn as_typed(lyric: [u8], changes: [Change]) -> [u8] {
+  last = changes.last() else return lyric
+  at = min(last.at, lyric.size)
+  as_typed(lyric[..at], changes[..changes.size - 1]) + ['['] + last.name.bytes + [']'] + lyric[at..]
+}
+
+spec fn typed_size(changes: [Change]) -> Int { changes.sum(change => change.name.size + 2) }
+
+// Where the chords' closing brackets are, once they're put back.
+spec fn closing_brackets(changes: [Change]) -> [Int] {
+  last = changes.last() else return []
+  closing_brackets(changes[..changes.size - 1]) + [last.at + typed_size(changes) - 1]
+}
+
+// Whether there's a bracket at `close`, with a chord's name between it and the last opening one.
+spec fn closes_chord(text: [u8], close: Int) -> Bool {
+  opaque
+
+  0 <= close < text.size
+    and text[close] == ']'
+    and text[..close].find_last('[') is some(open)
+    and text[open + 1..close].utf8() is some(name)
+    and not name.has(']')
+    and chord.parse(name) returns _
+    and chord.parse(name) is not none
+}
+
+// Whether every bracketed chord was taken out of the text, and all else was left as it was.
+spec fn is_read_from(line: Line, text: Str) -> Bool {
+  as_typed(line.lyric, line.changes) == text.bytes and every close in 0..text.size {
+    if closes_chord(text, close) { closing_brackets(line.changes).has(close) }
+  }
+}
+
+pub fn parse(text: Str) -> Song {
+  claim result.lines.size == text.lines().size
+  claim every at, line in text.lines() { is_read_from(result.lines[at], line) }
+
+  Song { lines: text.lines().map(parse_line) }
+}
 
 pub fn parse_line(text: Str) -> Line {
-  var line = Line { lyric: "" }, rest = text
+  claim is_read_from(result, text)
+
+  var lyric = "", changes = List<Change>(), rest = text
   while rest.cut(']') is (before_close, some(after_close)) {
+    spec done = text.size - rest.size
+
+    invariant done >= 0 and rest == text.bytes[done..] and (done == 0 or text[done - 1] == ']')
+    invariant are_in_order(changes, lyric.size) and done == lyric.size + typed_size(changes)
+    invariant as_typed(lyric, changes) == text.bytes[..done]
+    invariant every close in 0..done {
+      if closes_chord(text, close) { closing_brackets(changes).has(close) }
+    }
+
+    spec end = done + before_close.size
+    prove every close in done..end { not closes_chord(text, close) } by {
+      unfold closes_chord(text, close)
+    }
+
     // A chord begins at the nearest bracket, so that "[Intro: [G]]" has one.
     if before_close.cut_last('[') is (words, some(name)) and chord.parse(name) is some(found) {
-      line.lyric.add(words)
-      line.changes.push(Change { at: line.lyric.size, name, chord: found })
+      proof words_stay_last(lyric, changes, words)
+      prove text.bytes[..end + 1] == text.bytes[..done] + words.bytes + ['['] + name.bytes + [']']
+      lyric.add(words)
+      changes.push(Change { at: lyric.size, name, chord: found })
     } else {
-      line.lyric.add("{before_close}]")
+      prove not closes_chord(text, end) by { name_is_after_last_close(text, done, before_close) }
+      proof words_stay_last(lyric, changes, before_close.bytes + [']'])
+      lyric.add("{before_close}]")
     }
 
     rest = after_close
   }
 
-  line.lyric.add(rest)
-  line
+  prove every close in text.size - rest.size..text.size { not closes_chord(text, close) } by {
+    unfold closes_chord(text, close)
+  }
+
+  proof words_stay_last(lyric, changes, rest)
+  lyric.add(rest)
+  Line { lyric, changes }
 }
