@@ -1,12 +1,48 @@
 // Draws a song as lines of chords above lines of words.
 import unicode
-import ./cell
+import ./cell { Cell, Label }
 import ./layout { PageWidth, Row }
 import ./song { Song }
 
+// A row is printed as two lines.
+spec type Layer = chords | words
+
+spec fn Layer.label_of(self, of: Cell) -> Label? {
+  if self is :chords { of.chord } else if of.letter.text.is_empty() { none } else { of.letter }
+}
+
+// The column after the last label among the row's first `count` cells.
+spec fn Layer.end(self, row: Row, count: Int) -> Int {
+  if not 0 < count <= row.cells.size { return 0 }
+  label = @label_of(row.cells[count - 1]) else return @end(row, count - 1)
+  row.columns[count - 1] + label.width
+}
+
+// Whether `text` is the labels of the row's first `count` cells, each after just enough padding to
+// start in its own column.
+spec fn Layer.is_drawn(self, text: [u8], row: Row, count: Int) -> Bool {
+  decreases count
+
+  if not 0 < count <= row.cells.size { return text.is_empty() }
+  label = @label_of(row.cells[count - 1]) else return @is_drawn(text, row, count - 1)
+  gap = row.columns[count - 1] - @end(row, count - 1)
+  start = text.size - label.text.size
+  0 <= gap <= start
+    and text[start..] == label.text.bytes
+    and every at in start - gap..start { text[at] == ' ' or (text[at] == '-' and self is :words) }
+    and @is_drawn(text[..start - gap], row, count - 1)
+}
+
 fn chord_line(row: Row) -> Text {
+  claim Layer.chords.is_drawn(result, row, row.cells.size)
+
   var line = "", end = 0
   for at, each_cell in row.cells {
+    invariant end == Layer.chords.end(row, at) and Layer.chords.is_drawn(line, row, at)
+    invariant every later in at..row.cells.size {
+      if row.cells[later].chord is not none { end <= row.columns[later] }
+    }
+
     chord = each_cell.chord else continue
     line.add(" ".repeat(row.columns[at] - end))
     line.add(chord.text)
@@ -23,8 +59,18 @@ fn is_part_of_word(letter: Str) -> Bool {
 
 // A word that's stretched to make room for its chords is held together by hyphens.
 fn lyric_line(row: Row) -> Text {
+  claim any trimmed: Size {
+    Layer.words.is_drawn(result.bytes + repeated_byte(' ', trimmed), row, row.cells.size)
+  }
+
+  claim not result.ends_with(" ")
+
   var line = "", end = 0, previous: Str = ""
   for at, each_cell in row.cells {
+    invariant end == Layer.words.end(row, at) and Layer.words.is_drawn(line, row, at)
+    invariant at == row.cells.size or end <= row.columns[at]
+    invariant every byte in line.bytes { byte >= ' ' }
+
     letter = each_cell.letter
     if letter.text.is_empty() { continue }
     gap = row.columns[at] - end
@@ -38,6 +84,7 @@ fn lyric_line(row: Row) -> Text {
     previous = letter.text
   }
 
+  prove line.bytes == line.trim_end().bytes + repeated_byte(' ', line.size - line.trim_end().size)
   line.trim_end()
 }
 
