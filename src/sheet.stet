@@ -2,7 +2,7 @@
 import unicode
 import ./cell { Cell, Label }
 import ./layout { PageWidth, Row }
-import ./song { Song }
+import ./song { Line, Song }
 
 // A row is printed as two lines.
 spec type Layer = chords | words
@@ -88,16 +88,55 @@ fn lyric_line(row: Row) -> Text {
   line.trim_end()
 }
 
+spec data Page { text: [u8] = [], ends_with_chords: Bool = false }
+
+// Each row's chords go directly above its own words, and never directly above another row's.
+spec fn Page.with_rows(self, rows: [Row]) -> Page {
+  row = rows.last() else return self
+  above = @with_rows(rows[..rows.size - 1])
+  chords = chord_line(row).bytes + ['\n']
+  words = lyric_line(row).bytes + ['\n']
+  match (chords.size > 1, words.size > 1) {
+    (true, true) => Page { text: above.text + chords + words }
+    (true, false) => Page { text: above.text + chords, ends_with_chords: true }
+    (false, true) if above.ends_with_chords => Page { text: above.text + ['\n'] + words }
+    (false, true) => Page { text: above.text + words }
+    (false, false) => above
+  }
+}
+
+spec fn page_of(lines: [Line], page_width: PageWidth) -> Page {
+  line = lines.last() else return Page {}
+  above = page_of(lines[..lines.size - 1], page_width)
+  cells = cell.cells_of(line)
+  is_blank = every each_cell in cells { each_cell.letter.text == " " and each_cell.chord is none }
+  page = if is_blank { Page { text: above.text + ['\n'] } } else { above }
+  page.with_rows(layout.wrap(cells, page_width))
+}
+
 pub fn draw(song: Song, page_width: PageWidth) -> Text {
+  // The sheet is the rows of each line in turn, and nothing else.
+  claim result == page_of(song.lines, page_width).text
+
   var sheet = "", ends_with_chords = false
-  for line in song.lines {
+  for line_index, line in song.lines {
+    spec page = page_of(song.lines[..line_index], page_width)
+
+    invariant sheet == page.text and ends_with_chords == page.ends_with_chords
+
     cells = cell.cells_of(line)
     if cells.all(each_cell => each_cell.is_blank()) {
       sheet.add("\n")
       ends_with_chords = false
     }
 
-    for row in layout.wrap(cells, page_width) {
+    spec above = Page { text: sheet.bytes, ends_with_chords }
+    rows = layout.wrap(cells, page_width)
+    for at, row in rows {
+      spec so_far = above.with_rows(rows[..at])
+
+      invariant sheet == so_far.text and ends_with_chords == so_far.ends_with_chords
+
       chords = chord_line(row)
       lyric = lyric_line(row)
 

@@ -52,6 +52,13 @@ pub fn Song.chords(self) -> List<Chord> {
 }
 
 pub fn Song.with_heading(take self, heading: [Text]) -> Song {
+  claim result.lines.size == heading.size + 1 + old @lines.size
+  claim every at, text in heading {
+    result.lines[at].lyric == text and result.lines[at].changes.is_empty()
+  }
+
+  claim result.lines[heading.size + 1..] == old @lines
+
   Song { lines: heading.map(text => Line { lyric: text }) + [Line { lyric: "" }] + @lines }
 }
 
