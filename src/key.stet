@@ -21,6 +21,11 @@ fn usual_key(tonic: Pitch, mode: Mode) -> Key {
 
 // A key that would need double signs, such as A#, becomes the usual one that sounds the same.
 pub fn Key.on(tonic: Note, mode: Mode) -> Key {
+  claim result.tonic().pitch() == tonic.pitch() and result.mode == mode
+  claim every key: Key {
+    if key.tonic() == tonic and key.mode == mode { result == key }
+  }
+
   signature = Signature.of(tonic.fifths() - mode.tonic) else return usual_key(tonic.pitch(), mode)
   Key { signature, mode }
 }
@@ -54,7 +59,11 @@ pub fn Key.scale_note(self, pitch: Pitch) -> Note? {
 }
 
 pub Key is Shown {
-  fn text(self) -> Text { "{@tonic()}{@mode.suffix}" }
+  fn text(self) -> Text {
+    claim result == @tonic().spelling() + if @mode is :minor { "m".bytes } else { "".bytes }
+
+    "{@tonic()}{@mode.suffix}"
+  }
 }
 
 pub Key is FromText {

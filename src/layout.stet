@@ -63,11 +63,25 @@ fn place(cells: [Cell], page_width: PageWidth) -> List<Int> {
   columns
 }
 
+spec fn starts_word(cells: [Cell], at: Int) -> Bool {
+  0 < at < cells.size
+    and cells[at - 1].letter.text == " "
+    and (cells[at].letter.text != " " or cells[at].chord is not none)
+}
+
 // Returns how many of the cells go on a row that has room for `room` of them. It ends between words
 // if it can. A word that's too long for a row is cut where a chord starts, or else at the edge.
 fn row_size(cells: [Cell], room: Size) -> Size {
   require 1 <= room <= cells.size
   claim 1 <= result <= room
+  claim if room == cells.size { result == room }
+
+  // A row ends at the last word that could start the next one, if there's any.
+  claim if room < cells.size {
+    every at in 1..room + 1 {
+      if starts_word(cells, at) { at <= result and starts_word(cells, result) }
+    }
+  }
 
   if room == cells.size { return room }
   for at in reverse 1..room + 1 {
