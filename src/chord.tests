@@ -68,6 +68,7 @@ test "words and labels aren't chords" {
     "A()",
     "B)",
     "C7(b9",
+    "F#b5,b9",
     "Emm",
     "C/E/G",
   )
@@ -90,8 +91,32 @@ test "a name gives the chord's tones" {
   expect tones("C5") == [0, 7]
 }
 
+test "extensions, alterations and omissions give their tones" {
+  expect_tones(["Cmi", "Cm*"], [0, 3, 7])
+  expect_tones(["Cdim", "C°", "Cº", "Cmb5"], [0, 3, 6])
+  expect_tones(["CØ", "Cmi7♭5"], [0, 3, 6, 10])
+  expect_tones(["CMaj7", "CMAJ7", "C∆", "C△"], [0, 4, 7, 11])
+  expect_tones(["Cmaj9", "Cma9"], [0, 2, 4, 7, 11])
+  expect_tones(["C6", "Cadd6", "Cadd13"], [0, 4, 7, 9])
+  expect_tones(["C9", "C7/9"], [0, 2, 4, 7, 10])
+  expect_tones(["C+9", "C9♯5", "C9+5"], [0, 2, 4, 8, 10])
+  expect_tones(["C11", "C9/11"], [0, 2, 4, 5, 7, 10])
+  expect_tones(["Csus2", "C2"], [0, 2, 7])
+  expect_tones(["Cadd9", "Cadd2"], [0, 2, 4, 7])
+  expect_tones(["Cadd11", "Cadd4", "C/4"], [0, 4, 5, 7])
+  expect_tones(["C7♭9", "C7addb9"], [0, 1, 4, 7, 10])
+  expect_tones(["C7#9", "C7♯9", "C7+9", "C7add#9"], [0, 3, 4, 7, 10])
+  expect_tones(["C7#11", "C7♯11", "C7+11", "C7#4", "C7♯4", "C7add#11"], [0, 4, 6, 7, 10])
+  expect_tones(["C7b13", "C7♭13", "C7-13", "C7b6", "C7♭6", "C7addb13"], [0, 4, 7, 8, 10])
+  expect_tones(["Calt", "C7alt"], [0, 1, 3, 4, 6, 8, 10])
+  expect_tones(["C7no3", "C7(omit3)", "Cm7no3"], [0, 7, 10])
+  expect_tones(["C7no5", "C7(omit5)"], [0, 4, 10])
+}
+
 test "a sign after the root's own is set apart from it" {
   expect parse("F#b5")?.text() == "F#(b5)"
+  expect parse("B♭♯9")?.text() == "Bb(♯9)"
+  expect tones("F#b5") == [0, 4, 6]
   expect tones("Gb5") == [0, 7]
 }
 

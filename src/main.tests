@@ -115,6 +115,21 @@ test "--knows chooses a capo, and the sheet shows the shapes to play" with scena
   })
 }
 
+test "the shapes are spelled for the key that's played, and not the one that's heard"
+    with scenarios {
+  with_tool(() => {
+    expect run_command("--knows E,F#m,B/D#", input: "[F]lah [Gm]lah [C/E]laah [Dm]lah [F]lah")
+      == printed([
+        "Key: F",
+        "Capo: fret 1 (play in E)",
+        "Unfamiliar shapes: C#m",
+        "",
+        "E   F#m B/D# C#m E",
+        "lah lah laah lah lah",
+      ])
+  })
+}
+
 test "a mistake in the capo's options is refused" with scenarios {
   with_tool(() => {
     expect run_command("grace.txt --knows G,em") == refused(2, "--knows: \"em\" isn't a chord")

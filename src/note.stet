@@ -134,6 +134,8 @@ pub fn parse(text: Str) -> Note? {
 test "a note reads back as it's written" (note: Note) { expect parse("{note}") == note }
 
 expect parse("B♭")?.pitch() == 10
+expect parse(each("D♯♯", "D𝄪"))?.pitch() == 4
+expect parse(each("D♭♭", "D𝄫"))?.pitch() == 0
 expect parse("Cb")?.pitch() == 11
 expect parse("B#")?.pitch() == 0
 expect parse("H") is none

@@ -25,6 +25,13 @@ code=0
 expect "$code" 1 "the exit code for a missing song"
 grep -q 'no such file' err
 
+if [ -c /dev/full ]; then
+  code=0
+  echo "$line" | "$PROGRAM" > /dev/full 2> err || code=$?
+  expect "$code" 1 "the exit code for a sheet that can't be written"
+  grep -q 'the sheet is incomplete' err
+fi
+
 # Many lines, and then the same words on one line.
 repeat 50000 "$line" > many_lines
 tr -d '\n' < many_lines > one_line
