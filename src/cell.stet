@@ -121,7 +121,6 @@ pub fn cells_of(line: Line) -> List<Cell> {
 
   var cells = List<Cell>(), start = 0, placed = 0, column = 0
   while start < line.lyric.size {
-    invariant 0 <= start <= line.lyric.size and 0 <= placed <= line.changes.size
     invariant show_lyric(cells, line.lyric, start) and show_changes(cells, line, placed)
     invariant placed == line.changes.size or start <= line.changes[placed].at
 
@@ -131,9 +130,7 @@ pub fn cells_of(line: Line) -> List<Cell> {
 
     // Where several chords come together, the last one gets the syllable.
     while line.changes.get(placed + 1) is some(next) and next.at < end {
-      invariant 0 <= placed <= line.changes.size
       invariant show_lyric(cells, line.lyric, start) and show_changes(cells, line, placed)
-      invariant placed == line.changes.size or start <= line.changes[placed].at
 
       cells.push(chord_alone(line.changes[placed], start))
       placed += 1
@@ -149,8 +146,6 @@ pub fn cells_of(line: Line) -> List<Cell> {
     column += letter.width
     cells.push(Cell { letter, chord, source: proof_only(Span { start, end }) })
     while grapheme == "\t" and column % tab_stop != 0 {
-      invariant show_lyric(cells, line.lyric, end) and show_changes(cells, line, placed)
-
       cells.push(Cell { letter, source: proof_only(Span { start: end, end }) })
       column += 1
     }

@@ -57,7 +57,6 @@ pub proof fn name_reads_back(chord: Chord, name: Str) {
   claim parse(name) == chord
 
   after_root = name.bytes[chord.root.spelling().size..]
-  prove name.bytes.strip_prefix(chord.root.spelling()) == after_root
   prove not note.has_sign_first(after_root)
   prove note.read_prefix(name) is some((root, rest)) and root == chord.root and rest == after_root
   if note.read_prefix(name) is some((_, rest)) {

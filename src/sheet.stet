@@ -69,7 +69,6 @@ fn lyric_line(row: Row) -> Text {
   for at, each_cell in row.cells {
     invariant end == Layer.words.end(row, at) and Layer.words.is_drawn(line, row, at)
     invariant at == row.cells.size or end <= row.columns[at]
-    invariant every byte in line.bytes { byte >= ' ' }
 
     letter = each_cell.letter
     if letter.text.is_empty() { continue }

@@ -119,9 +119,7 @@ pub fn parse_line(text: Str) -> Line {
     }
 
     spec end = done + before_close.size
-    prove every close in done..end { not closes_chord(text, close) } by {
-      unfold closes_chord(text, close)
-    }
+    prove every close in done..end { not closes_chord(text, close) }
 
     // A chord begins at the nearest bracket, so that "[Intro: [G]]" has one.
     if before_close.cut_last('[') is (words, some(name)) and chord.parse(name) is some(found) {
@@ -130,7 +128,7 @@ pub fn parse_line(text: Str) -> Line {
       lyric.add(words)
       changes.push(Change { at: lyric.size, name, chord: found })
     } else {
-      prove not closes_chord(text, end) by { name_is_after_last_close(text, done, before_close) }
+      prove not closes_chord(text, end)
       proof words_stay_last(lyric, changes, before_close.bytes + [']'])
       lyric.add("{before_close}]")
     }
@@ -138,11 +136,6 @@ pub fn parse_line(text: Str) -> Line {
     rest = after_close
   }
 
-  prove every close in text.size - rest.size..text.size { not closes_chord(text, close) } by {
-    unfold closes_chord(text, close)
-  }
-
-  proof words_stay_last(lyric, changes, rest)
   lyric.add(rest)
   Line { lyric, changes }
 }

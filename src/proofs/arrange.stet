@@ -28,16 +28,15 @@ proof fn advice_fits_written_song(
     == capo.to_learn(chords_in(written.lines), player.known, fret - shift).size
 
   sounds = chords_in(heard.lines)
-  chords = chords_in(written.lines)
   chords_move_with_lines(heard.lines, written.lines, shift)
-  chords_move_with_lines(played.lines, heard.lines, -fret)
   capo.moving_keeps_count(chords_in(played.lines), sounds, -fret, player.known, 0)
-  capo.moving_keeps_count(sounds, chords, shift, player.known, fret)
+
+  // Every fret's count is the same for the written song, so the same fret is best.
   prove every other in 0..12 {
     capo.to_learn(sounds, player.known, other).size
-      == capo.to_learn(chords, player.known, other - shift).size
+      == capo.to_learn(chords_in(written.lines), player.known, other - shift).size
   } by {
-    capo.moving_keeps_count(sounds, chords, shift, player.known, other)
+    capo.moving_keeps_count(sounds, chords_in(written.lines), shift, player.known, other)
   }
 }
 
