@@ -40,4 +40,6 @@
 - A shifted F#b5 is printed with parentheses, as G(b5), since Gb5 is another chord.
 - Two names for the same root, bass and tones, such as A#m7 and Bbmin7, are one shape. An unfamiliar
   shape counts once, however often it's played.
+- The heading names each unfamiliar shape by its first chord, printed as a shifted one would be. So a
+  sheet that isn't shifted may have A♯ or F#b5 where its heading has A# or F#(b5).
 - A song with no chords gets no heading, unless `--from` gives its key.

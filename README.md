@@ -41,22 +41,52 @@ else in brackets, such as `[Bridge]` or `[N.C.]`, stays among the words. It exit
 can't be read or the sheet can't be written, and with 2 for a mistake in the options.
 
 ## What's proved
-- Every root and bass note moves by the same number of semitones, which takes the song from its old
-  key to the one that was asked for, less the capo's fret. The words, the chords' places in them and
-  the rest of each chord's name don't change.
-- When a chord is shifted to a key, a root that's in that key's scale gets the scale's spelling. No
-  other root is called E#, B#, Cb or Fb, and no root or bass gets a double sharp or flat.
-- No allowed fret leaves fewer unfamiliar shapes than the chosen one, and no lower fret leaves as few.
-- In the columns that the layout chooses, a chord never touches a later chord, and letters never
-  overlap. Wrapping loses and reorders nothing, and only a row's first letter or chord can pass the
-  page's edge.
+Each step from a song's text to its sheet has its own proof, for every input on which the step
+finishes. `stet prove --list-claims` prints the claims.
+
+- **Reading** (song.stet). Every bracket that holds a chord's name is taken out as a chord, and
+  putting those back at their places gives the line as it was typed.
+- **Names** (song.stet, chord.stet). The name that each chord carries to the sheet, shifted or not,
+  is one that songsheet reads as that same chord.
+- **Shifting** (arrange.stet). Every root and bass note moves by the same number of semitones, which
+  takes the song from its old key to the one that was asked for, less the capo's fret. The words, the
+  chords' places in them and the kind of each chord don't change.
+- **Spelling** (arrange.stet, transpose.stet). With no shift and no capo, chords stay as they were
+  written. Otherwise the whole song is spelled for the key that it's played in:
+  - No root or bass has a double sharp or flat, and no chord has two names for one pitch.
+  - A root that's in the key's scale has the scale's spelling. Outside the scale, a white piano key
+    has its plain name, and a black one has the sign that the same step has in C major: Db, Eb, F#,
+    Ab and Bb, but C#m and G#m, and always a sharp for a diminished chord.
+  - A bass that's the chord's third or fifth is spelled as that, if one sign is enough. Any other
+    has the scale's spelling if it's in the scale, or else its plain name if it's a white key.
+- **The capo** (arrange.stet, capo.stet). For the song in its new key, no allowed fret leaves fewer
+  unfamiliar shapes than the chosen one, and no lower fret leaves as few. The heading names that
+  fret and the keys, and lists just the shapes on the sheet that the player doesn't know, once each.
+- **Syllables** (cell.stet). No letter or chord is lost or reordered, and each chord is paired with
+  the letter that it was written before. It has none only at the end of a line, or if the next chord
+  is on the same letter. No letter or name that's drawn has an ASCII control character.
+- **Wrapping** (layout.stet). A chord and its letter get one column of one row. A chord never touches
+  a later chord, and letters never overlap. Nothing is lost or reordered, and only a row's first
+  letter or chord can pass the page's edge. Given how much fits on a row, it ends between words if
+  it can.
+- **Drawing** (sheet.stet). Each chord and letter is printed after just enough padding to start in
+  its column. The sheet has every row in order, with its chords directly above its words.
 
 ## What's only tested
-- Reading chords and keys, deciding which names are the same shape, and printing names and the heading.
-- Handing each step the right things: the song's chords to the capo search, and the key of the shapes
-  to the spelling when there's a capo.
+- Which names are chords or keys, and which tones a name stands for, and so which names are the same
+  shape. So is keeping the rest of a name, such as `min7`, in the form that it was typed.
 - Guessing the key, which can be wrong for a song that changes key or avoids its home chord.
-- The choice between a sharp and a flat for bass notes, and for roots outside the key.
-- Pairing each chord with its syllable, measuring letters, choosing where rows end, and drawing the
-  columns as text. A test reads generated sheets back as a singer would, to check that each chord is
-  above its own letter.
+- The choice between a sharp and a flat for a bass that's outside the scale, and isn't the chord's
+  third or fifth.
+- That columns line up on a screen. The proofs take letters and their widths from the Unicode
+  library, and add the widths up. A terminal may disagree, most of all about emoji.
+- Where tabs stop, what's shown for a letter or a name that has a control character, which gaps get
+  hyphens, that a row is filled before it's wrapped, and where a long word is cut.
+- All of main.stet: reading the options and the file, passing the song from each step to the next,
+  messages and exit codes.
+- That the command doesn't crash or hang, on damaged input or on very long songs.
+
+Tests also read generated sheets back as a singer would (src/reading.tests). Their songs have several
+lines, tabs, accents, wide letters and hyphens, and go through the whole command with a shift and a capo.
+
+No rule rests on a check at run time. Indexes and sums that aren't proved safe are guarded there.
