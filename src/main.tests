@@ -72,6 +72,18 @@ test "chords are respelled only when they're shifted, and other words never are"
   })
 }
 
+test "no chord is left behind in the old key" with scenarios {
+  with_tool(() => {
+    input = "[G]a [Em/maj7]b [Cadd♭9]c [D7/b9]d [G(no3rd)]e [DSus4]f [G/B♮]g"
+    expect run_command("--to A", input) == printed([
+      "Key: A (from G)",
+      "",
+      "A F#m/maj7 Dadd♭9 E7/b9 A(no3rd) ESus4 A/C#",
+      "a b        c      d     e        f     g",
+    ])
+  })
+}
+
 test "a shift that makes no sense is refused" with scenarios {
   with_tool(() => {
     expect run_command("grace.txt --to Am") == refused(
