@@ -1,3 +1,5 @@
+import ./notation { Notation }
+
 fn tones(name: Str) -> List<Int> {
   chord = parse(name) else panic("{name} isn't a chord")
   var found = List<Int>()
@@ -36,6 +38,14 @@ test "a chord's name is printed as it was read" {
     "G*",
   )
   expect parse(name)?.text() == name
+}
+
+test "a name that's put together from the usual parts is a chord" (written: Notation) {
+  name = written.name()
+  chord = parse(name) else panic("{name} isn't a chord")
+  expect chord.root.pitch() == written.root.pitch
+  expect chord.quality == written.quality()
+  expect chord.bass?.pitch() == written.bass?.pitch
 }
 
 test "words and labels aren't chords" {
