@@ -36,9 +36,10 @@ There's a longer song to try: `out/songsheet songs/amazing-grace.txt --by -2`.
 | `--max-capo FRET` | Keeps the capo at or below a fret. The default is 11. |
 | `-w`, `--width COLUMNS` | Sets the page's width. The default is 80. |
 
-It reads chords such as `F#m7b5`, `E♭maj9`, `C6/9`, `A7sus4`, `C7(b9,#11)`, `Bø` and `D/F#`. Anything
-else in brackets, such as `[Bridge]` or `[N.C.]`, stays among the words. It exits with 1 if the song
-can't be read or the sheet can't be written, and with 2 for a mistake in the options.
+It reads chords such as `F#m7b5`, `E♭maj9`, `C6/9`, `A7sus4`, `C7(b9,#11)`, `Em/maj7`, `G(no3rd)`,
+`Bø` and `D/F#`. Anything else in brackets, such as `[Bridge]` or `[N.C.]`, stays among the words and
+isn't shifted. It exits with 1 if the song can't be read or the sheet can't be written, and with 2
+for a mistake in the options.
 
 ## What's proved
 Each step from a song's text to its sheet has its own proof, for every input on which the step

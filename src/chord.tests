@@ -81,6 +81,11 @@ test "words and labels aren't chords" {
     "F#b5,b9",
     "Emm",
     "C/E/G",
+    "A/m",
+    "C//9",
+    "A (2)",
+    "B(2 )",
+    "Add 2",
   )
   expect parse(word) is none
 }
@@ -121,6 +126,10 @@ test "extensions, alterations and omissions give their tones" {
   expect_tones(["Calt", "C7alt"], [0, 1, 3, 4, 6, 8, 10])
   expect_tones(["C7no3", "C7(omit3)", "Cm7no3"], [0, 7, 10])
   expect_tones(["C7no5", "C7(omit5)"], [0, 4, 10])
+  expect_tones(["Cma11", "C^11"], [0, 2, 4, 5, 7, 11])
+  expect_tones(["Cma13", "Cmaj7/9/13"], [0, 2, 4, 7, 9, 11])
+  expect_tones(["Cm/maj7", "Cm#7", "C–Δ"], [0, 3, 7, 11])
+  expect_tones(["Csus24", "CSus2Sus4"], [0, 2, 5, 7])
 }
 
 test "a sign after the root's own is set apart from it" {

@@ -86,6 +86,7 @@ const signs: List<(Text, Accidental)> = [
   ("♯", 1),
   ("b", -1),
   ("♭", -1),
+  ("♮", 0),
 ]
 
 pub spec fn has_sign_first(text: [u8]) -> Bool {
@@ -95,6 +96,7 @@ pub spec fn has_sign_first(text: [u8]) -> Bool {
     or text.starts_with("b")
     or text.starts_with("♭")
     or text.starts_with("𝄫")
+    or text.starts_with("♮")
 }
 
 pub fn starts_with_sign(text: Str) -> Bool {
@@ -136,6 +138,7 @@ test "a note reads back as it's written" (note: Note) { expect parse("{note}") =
 expect parse("B♭")?.pitch() == 10
 expect parse(each("D♯♯", "D𝄪"))?.pitch() == 4
 expect parse(each("D♭♭", "D𝄫"))?.pitch() == 0
+expect parse("B♮") == parse("B")
 expect parse("Cb")?.pitch() == 11
 expect parse("B#")?.pitch() == 0
 expect parse("H") is none

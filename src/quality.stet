@@ -37,37 +37,69 @@ const any_seventh = 10
 // A word that `opens` can only come first. A word's spellings are separated by spaces.
 table Word | spellings: Str | adds: [Int] | removes: [Int] = [] | seventh: Int? = none
     | opens: Bool = false {
-  minor           | "m mi min -"               | [3]              | [4]    | _ | true
-  minor_9         | "-9"                       | [3, 10, 2]       | [4]    | _ | true
-  minor_13        | "-13"                      | [3, 10, 2, 9]    | [4]    | _ | true
-  diminished      | "dim ° º"                  | [3, 6]           | [4, 7] | 9 | true
-  diminished_7    | "o7"                       | [3, 6, 10]       | [4, 7] | 9 | true
-  half_diminished | "ø Ø"                      | [3, 6, 10]       | [4, 7] | _ | true
-  power           | "5"                        | []               | [4]    | _ | true
-  augmented_9     | "+9"                       | [8, 10, 2]       | [7]    | _ | true
-  major           | "maj Maj MAJ M"            | []               | _      | 11
-  major_7         | "ma7 Δ ∆ △"                | [10]             | _      | 11
-  major_9         | "ma9"                      | [10, 2]          | _      | 11
-  sixth           | "6 add6 add13"             | [9]
-  six_nine        | "69"                       | [9, 2]
-  dominant_7      | "7"                        | [10]
-  ninth           | "9"                        | [10, 2]
-  eleventh        | "11"                       | [10, 2, 5]
-  thirteenth      | "13"                       | [10, 2, 9]
-  suspended_2     | "sus2 2"                   | [2]              | [3, 4]
-  suspended_4     | "sus4 sus 4"               | [5]              | [3, 4]
-  added_9         | "add9 add2 /9"             | [2]
-  added_11        | "add11 add4 /11 /4"        | [5]
-  flat_5          | "b5 ♭5 -5"                 | [6]              | [7]
-  sharp_5         | "#5 ♯5 +5 + aug"           | [8]              | [7]
-  flat_9          | "b9 ♭9 -9 addb9"           | [1]
-  sharp_9         | "#9 ♯9 +9 add#9"           | [3]
-  sharp_11        | "#11 ♯11 +11 #4 ♯4 add#11" | [6]
-  flat_13         | "b13 ♭13 -13 b6 ♭6 addb13" | [8]
-  altered         | "alt"                      | [10, 1, 3, 6, 8] | [7]
-  no_third        | "no3 omit3"                | []               | [3, 4]
-  no_fifth        | "no5 omit5"                | []               | [7]
-  footnote        | "*"                        | []
+  minor           | "m mi min -"              | [3]              | [4]    | _ | true
+  minor_9         | "-9"                      | [3, 10, 2]       | [4]    | _ | true
+  minor_13        | "-13"                     | [3, 10, 2, 9]    | [4]    | _ | true
+  diminished      | "dim ° º"                 | [3, 6]           | [4, 7] | 9 | true
+  diminished_7    | "o7"                      | [3, 6, 10]       | [4, 7] | 9 | true
+  half_diminished | "ø Ø"                     | [3, 6, 10]       | [4, 7] | _ | true
+  power           | "5"                       | []               | [4]    | _ | true
+  augmented_9     | "+9"                      | [8, 10, 2]       | [7]    | _ | true
+  major           | "maj Maj MAJ M"           | []               | _      | 11
+  major_7         | "ma7 #7 Δ ∆ △ ^"          | [10]             | _      | 11
+  major_9         | "ma9"                     | [10, 2]          | _      | 11
+  major_11        | "ma11"                    | [10, 2, 5]       | _      | 11
+  major_13        | "ma13"                    | [10, 2, 9]       | _      | 11
+  sixth           | "6 add6 add13"            | [9]
+  six_nine        | "69"                      | [9, 2]
+  dominant_7      | "7"                       | [10]
+  ninth           | "9"                       | [10, 2]
+  eleventh        | "11"                      | [10, 2, 5]
+  thirteenth      | "13"                      | [10, 2, 9]
+  suspended_2     | "sus2 2"                  | [2]              | [3, 4]
+  suspended_4     | "sus4 sus 4"              | [5]              | [3, 4]
+  suspended_2_4   | "sus24"                   | [2, 5]           | [3, 4]
+  added_9         | "add9 add2"               | [2]
+  added_11        | "add11 add4"              | [5]
+  flat_5          | "b5 -5"                   | [6]              | [7]
+  sharp_5         | "#5 +5 + aug"             | [8]              | [7]
+  flat_9          | "b9 -9 addb9"             | [1]
+  sharp_9         | "#9 +9 add#9"             | [3]
+  sharp_11        | "#11 +11 #4 add#11 add#4" | [6]
+  flat_13         | "b13 -13 b6 addb13 addb6" | [8]
+  altered         | "alt"                     | [10, 1, 3, 6, 8] | [7]
+  no_third        | "no3 no3rd"               | []               | [3, 4]
+  no_fifth        | "no5 no5th"               | []               | [7]
+  footnote        | "*"                       | []
+}
+
+// Other ways to write a part of a word, each with the way that the table has it.
+const variants: List<(Text, Text)> = [
+  ("♭", "b"),
+  ("♯", "#"),
+  ("–", "-"),
+  ("−", "-"),
+  ("Min", "min"),
+  ("Dim", "dim"),
+  ("Aug", "aug"),
+  ("Sus", "sus"),
+  ("Add", "add"),
+  ("omit", "no"),
+  ("add ", "add"),
+  ("no ", "no"),
+  ("/4", "/add4"),
+  ("/9", "/add9"),
+  ("/11", "/add11"),
+  ("/13", "/add13"),
+]
+
+fn in_plain_spelling(quality: Str) -> Text {
+  var plain: Text = quality
+  for (variant, usual) in variants {
+    if plain.contains(variant) { plain = plain.replace(variant, usual) }
+  }
+
+  plain
 }
 
 // Reads the longest word that `text` begins with, and returns it with the rest of the text. A tie
@@ -91,15 +123,18 @@ fn read_word(text: Str, is_first: Bool) -> (Word, Str)? {
   (word, text[size..])
 }
 
-// Splits a quality into words, some of which may be listed in parentheses, as in "7(b9,#11)".
+// Splits a quality into words, some of which may be listed in parentheses or after slashes, as in
+// "7(b9,#11)" and "m/maj7".
 fn read_words(quality: Str) -> List<Word>? {
   var words = List<Word>(), rest = quality, depth = 0
   while not rest.is_empty() {
     if rest.starts_with("(") {
       depth += 1
       rest = rest[1..]
-    } else if depth > 0 and rest.starts_with(",") {
+    } else if depth > 0 and rest[0] is ',' | ' ' {
       rest = rest[1..].trim_start()
+    } else if rest.starts_with("/") {
+      rest = rest[1..]
     }
 
     (word, after) = try read_word(rest, is_first: rest.size == quality.size)
@@ -118,7 +153,7 @@ fn read_words(quality: Str) -> List<Word>? {
 pub fn tones_of(quality: Str) -> Tones? {
   var tones = [false; 12], seventh = any_seventh
   for tone in [0, 4, 7] { tones[tone] = true }
-  for word in try read_words(quality) {
+  for word in try read_words(in_plain_spelling(quality)) {
     for tone in word.removes { tones[tone] = false }
     for tone in word.adds { tones[tone] = true }
     seventh = word.seventh else seventh
