@@ -142,6 +142,17 @@ test "the shapes are spelled for the key that's played, and not the one that's h
   })
 }
 
+test "a shape is known by its notes, however its name is written" with scenarios {
+  with_tool(() => {
+    input = "[Em2]a [C(9)]b [G6(9)]c [B13b9]d [Em2]e"
+    sheet = ["", "Em2 C(9) G6(9) B13b9 Em2", "a   b    c     d     e"]
+    expect run_command("--knows Emadd9,Cadd9,G6/9,B7b9add13 --max-capo 0", input)
+      == printed(["Key: Em", "Capo: none", "Unfamiliar shapes: none"] + sheet)
+    expect run_command("--knows Esus2,C9,G13 --max-capo 0", input)
+      == printed(["Key: Em", "Capo: none", "Unfamiliar shapes: Em2, C(9), G6(9), B13b9"] + sheet)
+  })
+}
+
 test "a mistake in the capo's options is refused" with scenarios {
   with_tool(() => {
     expect run_command("grace.txt --knows G,em") == refused(2, "--knows: \"em\" isn't a chord")
