@@ -48,6 +48,10 @@ test "a name that's put together from the usual parts is a chord" (written: Nota
   expect chord.bass?.pitch() == written.bass?.pitch
 }
 
+test "a chord has the notes that its name gives, and no others" (written: Notation) {
+  expect_tones([written.name()], written.tones())
+}
+
 test "words and labels aren't chords" {
   word = each(
     "",

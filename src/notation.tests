@@ -1,40 +1,46 @@
 // Writes chords' names from their parts, in the ways that songbooks do. It uses none of the
 // program's code.
 
-pub table Kind     | names: Str {
-  major            | ""
-  minor            | "m min Min - – −"
-  sixth            | "6"
-  minor_sixth      | "m6 -6"
-  seventh          | "7"
-  minor_seventh    | "m7 mi7 Min7 -7 –7"
-  major_seventh    | "maj7 Maj7 M7 ma7 Δ7 ^7"
-  minor_major      | "mM7 m(maj7) m/maj7 m/M7 m#7"
-  major_ninth      | "maj9 ma9 Δ9"
-  major_eleventh   | "maj11 ma11"
-  thirteenth       | "13"
-  major_thirteenth | "maj13 ma13"
-  suspended        | "sus sus4 Sus4"
-  both_suspended   | "sus2sus4 sus24"
-  diminished       | "dim Dim °"
-  augmented        | "aug Aug +"
+// Tones are in semitones above the root.
+pub table Kind | names: Str | tones: [Int] {
+  major            | ""                       | [0, 4, 7]
+  minor            | "m min Min - – −"        | [0, 3, 7]
+  second           | "2 sus2"                 | [0, 2, 7]
+  minor_second     | "m2 -2 madd2"            | [0, 2, 3, 7]
+  minor_fourth     | "m4 min4 madd4"          | [0, 3, 5, 7]
+  sixth            | "6"                      | [0, 4, 7, 9]
+  minor_sixth      | "m6 -6"                  | [0, 3, 7, 9]
+  seventh          | "7"                      | [0, 4, 7, 10]
+  minor_seventh    | "m7 mi7 Min7 -7 –7"      | [0, 3, 7, 10]
+  major_seventh    | "maj7 Maj7 M7 ma7 Δ7 ^7" | [0, 4, 7, 11]
+  minor_major      | "mM7 m(maj7) m/maj7 m/M7 m#7" | [0, 3, 7, 11]
+  ninth            | "9"                      | [0, 2, 4, 7, 10]
+  minor_major_9    | "mM9 m(maj9) m/maj9"     | [0, 2, 3, 7, 11]
+  major_ninth      | "maj9 ma9 Δ9"            | [0, 2, 4, 7, 11]
+  major_eleventh   | "maj11 ma11"             | [0, 2, 4, 5, 7, 11]
+  thirteenth       | "13"                     | [0, 2, 4, 7, 9, 10]
+  major_thirteenth | "maj13 ma13"             | [0, 2, 4, 7, 9, 11]
+  suspended        | "sus sus4 Sus4 4"        | [0, 5, 7]
+  both_suspended   | "sus2sus4 sus24"         | [0, 2, 5, 7]
+  diminished       | "dim Dim °"              | [0, 3, 6]
+  augmented        | "aug Aug +"              | [0, 4, 8]
 }
 
 // A note that's added to a chord, changed or left out.
-pub table Extra | names: Str {
-  flat_5        | "b5"
-  sharp_5       | "#5"
-  sixth         | "6,add6"
-  flat_9        | "b9"
-  ninth         | "9"
-  sharp_9       | "#9"
-  eleventh      | "11"
-  sharp_11      | "#11,#4,add#11,add#4"
-  flat_13       | "b13,b6,addb13,addb6"
-  added_9       | "add9,add2,Add9,add 9"
-  added_b9      | "addb9"
-  no_third      | "no3,no3rd,no 3,omit3,omit 3rd"
-  no_fifth      | "no5,no5th,omit5"
+pub table Extra | names: Str | tone: Int? | replaces: [Int] = [] {
+  flat_5        | "b5"                           | 6 | [7]
+  sharp_5       | "#5"                           | 8 | [7]
+  sixth         | "6,add6,13,add13"              | 9
+  flat_9        | "b9"                           | 1 | [2]
+  ninth         | "9"                            | 2
+  sharp_9       | "#9"                           | 3 | [2]
+  eleventh      | "11"                           | 5
+  sharp_11      | "#11,#4,add#11,add#4"          | 6
+  flat_13       | "b13,b6,addb13,addb6"          | 8
+  added_9       | "add9,add2,Add9,add 9"         | 2
+  added_b9      | "addb9"                        | 1
+  no_third      | "no3,no3rd,no 3,omit3,omit 3rd" | none | [3, 4]
+  no_fifth      | "no5,no5th,omit5"              | none | [7]
 }
 
 pub table Listing | before: Str | between: Str | after: Str {
@@ -83,4 +89,14 @@ pub fn Notation.quality(self) -> Text {
 pub fn Notation.name(self) -> Text {
   upper = @signed(@root.text) + @quality()
   if @bass is some(bass) { "{upper}/{@signed(bass.text)}" } else { upper }
+}
+
+pub fn Notation.tones(self) -> List<Int> {
+  var tones = @kind.tones.list()
+  for extra in @extras.filter_map(extra => extra) {
+    tones.retain(tone => not extra.replaces.has(tone))
+    if extra.tone is some(tone) { tones.push_unique(tone) }
+  }
+
+  tones.sorted()
 }
