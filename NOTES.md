@@ -40,6 +40,8 @@
 - A shifted F#b5 is printed with parentheses, as G(b5), since Gb5 is another chord.
 - Two names for the same root, bass and tones, such as A#m7 and Bbmin7, are one shape. An unfamiliar
   shape counts once, however often it's played.
+- A 9, 11 or 13 in parentheses or after a slash adds just that note, so C(9) is Cadd9, and C7(13) is
+  C13 without its ninth. C2 and C4 are suspended, but Cm2 and Cm4 keep their third.
 - The heading names each unfamiliar shape by its first chord, printed as a shifted one would be. So a
   sheet that isn't shifted may have A♯ or F#b5 where its heading has A# or F#(b5).
 - A song with no chords gets no heading, unless `--from` gives its key.

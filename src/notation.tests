@@ -2,45 +2,45 @@
 // program's code.
 
 // Tones are in semitones above the root.
-pub table Kind | names: Str | tones: [Int] {
-  major            | ""                       | [0, 4, 7]
-  minor            | "m min Min - – −"        | [0, 3, 7]
-  second           | "2 sus2"                 | [0, 2, 7]
-  minor_second     | "m2 -2 madd2"            | [0, 2, 3, 7]
-  minor_fourth     | "m4 min4 madd4"          | [0, 3, 5, 7]
-  sixth            | "6"                      | [0, 4, 7, 9]
-  minor_sixth      | "m6 -6"                  | [0, 3, 7, 9]
-  seventh          | "7"                      | [0, 4, 7, 10]
-  minor_seventh    | "m7 mi7 Min7 -7 –7"      | [0, 3, 7, 10]
-  major_seventh    | "maj7 Maj7 M7 ma7 Δ7 ^7" | [0, 4, 7, 11]
+pub table Kind     | names: Str                    | tones: [Int] {
+  major            | ""                            | [0, 4, 7]
+  minor            | "m min Min - – −"             | [0, 3, 7]
+  second           | "2 sus2"                      | [0, 2, 7]
+  minor_second     | "m2 -2 madd2"                 | [0, 2, 3, 7]
+  minor_fourth     | "m4 min4 madd4"               | [0, 3, 5, 7]
+  sixth            | "6"                           | [0, 4, 7, 9]
+  minor_sixth      | "m6 -6"                       | [0, 3, 7, 9]
+  seventh          | "7"                           | [0, 4, 7, 10]
+  minor_seventh    | "m7 mi7 Min7 -7 –7"           | [0, 3, 7, 10]
+  major_seventh    | "maj7 Maj7 M7 ma7 Δ7 ^7"      | [0, 4, 7, 11]
   minor_major      | "mM7 m(maj7) m/maj7 m/M7 m#7" | [0, 3, 7, 11]
-  ninth            | "9"                      | [0, 2, 4, 7, 10]
-  minor_major_9    | "mM9 m(maj9) m/maj9"     | [0, 2, 3, 7, 11]
-  major_ninth      | "maj9 ma9 Δ9"            | [0, 2, 4, 7, 11]
-  major_eleventh   | "maj11 ma11"             | [0, 2, 4, 5, 7, 11]
-  thirteenth       | "13"                     | [0, 2, 4, 7, 9, 10]
-  major_thirteenth | "maj13 ma13"             | [0, 2, 4, 7, 9, 11]
-  suspended        | "sus sus4 Sus4 4"        | [0, 5, 7]
-  both_suspended   | "sus2sus4 sus24"         | [0, 2, 5, 7]
-  diminished       | "dim Dim °"              | [0, 3, 6]
-  augmented        | "aug Aug +"              | [0, 4, 8]
+  ninth            | "9"                           | [0, 2, 4, 7, 10]
+  minor_major_9    | "mM9 m(maj9) m/maj9"          | [0, 2, 3, 7, 11]
+  major_ninth      | "maj9 ma9 Δ9"                 | [0, 2, 4, 7, 11]
+  major_eleventh   | "maj11 ma11"                  | [0, 2, 4, 5, 7, 11]
+  thirteenth       | "13"                          | [0, 2, 4, 7, 9, 10]
+  major_thirteenth | "maj13 ma13"                  | [0, 2, 4, 7, 9, 11]
+  suspended        | "sus sus4 Sus4 4"             | [0, 5, 7]
+  both_suspended   | "sus2sus4 sus24"              | [0, 2, 5, 7]
+  diminished       | "dim Dim °"                   | [0, 3, 6]
+  augmented        | "aug Aug +"                   | [0, 4, 8]
 }
 
 // A note that's added to a chord, changed or left out.
-pub table Extra | names: Str | tone: Int? | replaces: [Int] = [] {
-  flat_5        | "b5"                           | 6 | [7]
-  sharp_5       | "#5"                           | 8 | [7]
-  sixth         | "6,add6,13,add13"              | 9
-  flat_9        | "b9"                           | 1 | [2]
-  ninth         | "9"                            | 2
-  sharp_9       | "#9"                           | 3 | [2]
-  eleventh      | "11"                           | 5
-  sharp_11      | "#11,#4,add#11,add#4"          | 6
-  flat_13       | "b13,b6,addb13,addb6"          | 8
-  added_9       | "add9,add2,Add9,add 9"         | 2
-  added_b9      | "addb9"                        | 1
-  no_third      | "no3,no3rd,no 3,omit3,omit 3rd" | none | [3, 4]
-  no_fifth      | "no5,no5th,omit5"              | none | [7]
+pub table Extra | names: Str                      | tone: Int? | replaces: [Int] = [] {
+  flat_5        | "b5"                            | 6          | [7]
+  sharp_5       | "#5"                            | 8          | [7]
+  sixth         | "6,add6,13,add13"               | 9
+  flat_9        | "b9"                            | 1          | [2]
+  ninth         | "9"                             | 2
+  sharp_9       | "#9"                            | 3          | [2]
+  eleventh      | "11"                            | 5
+  sharp_11      | "#11,#4,add#11,add#4"           | 6
+  flat_13       | "b13,b6,addb13,addb6"           | 8
+  added_9       | "add9,add2,Add9,add 9"          | 2
+  added_b9      | "addb9"                         | 1
+  no_third      | "no3,no3rd,no 3,omit3,omit 3rd" | none       | [3, 4]
+  no_fifth      | "no5,no5th,omit5"               | none       | [7]
 }
 
 pub table Listing | before: Str | between: Str | after: Str {

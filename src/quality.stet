@@ -56,15 +56,19 @@ table Word | spellings: Str | adds: [Int] | removes: [Int] = [] | seventh: Int? 
   ninth           | "9"                       | [10, 2]
   eleventh        | "11"                      | [10, 2, 5]
   thirteenth      | "13"                      | [10, 2, 9]
-  suspended_2     | "sus2 2"                  | [2]              | [3, 4]
-  suspended_4     | "sus4 sus 4"              | [5]              | [3, 4]
+  second          | "2"                       | [2]              | [4]
+  fourth          | "4"                       | [5]              | [4]
+  suspended_2     | "sus2"                    | [2]              | [3, 4]
+  suspended_4     | "sus4 sus"                | [5]              | [3, 4]
   suspended_2_4   | "sus24"                   | [2, 5]           | [3, 4]
   added_9         | "add9 add2"               | [2]
+  added_flat_9    | "addb9"                   | [1]
+  added_sharp_9   | "add#9"                   | [3]
   added_11        | "add11 add4"              | [5]
   flat_5          | "b5 -5"                   | [6]              | [7]
   sharp_5         | "#5 +5 + aug"             | [8]              | [7]
-  flat_9          | "b9 -9 addb9"             | [1]
-  sharp_9         | "#9 +9 add#9"             | [3]
+  flat_9          | "b9 -9"                   | [1]              | [2]
+  sharp_9         | "#9 +9"                   | [3]              | [2]
   sharp_11        | "#11 +11 #4 add#11 add#4" | [6]
   flat_13         | "b13 -13 b6 addb13 addb6" | [8]
   altered         | "alt"                     | [10, 1, 3, 6, 8] | [7]
@@ -88,9 +92,6 @@ const variants: List<(Text, Text)> = [
   ("add ", "add"),
   ("no ", "no"),
   ("/4", "/add4"),
-  ("/9", "/add9"),
-  ("/11", "/add11"),
-  ("/13", "/add13"),
 ]
 
 fn in_plain_spelling(quality: Str) -> Text {
@@ -123,11 +124,20 @@ fn read_word(text: Str, is_first: Bool) -> (Word, Str)? {
   (word, text[size..])
 }
 
+// A number that's listed adds only its own note, so C9 has a seventh, and C6(9) and C6/9 don't.
+table when_listed(word: Word) -> Word {
+  :ninth      => :added_9
+  :eleventh   => :added_11
+  :thirteenth => :sixth
+  else        => word
+}
+
 // Splits a quality into words, some of which may be listed in parentheses or after slashes, as in
 // "7(b9,#11)" and "m/maj7".
 fn read_words(quality: Str) -> List<Word>? {
   var words = List<Word>(), rest = quality, depth = 0
   while not rest.is_empty() {
+    size_with_separator = rest.size
     if rest.starts_with("(") {
       depth += 1
       rest = rest[1..]
@@ -138,7 +148,7 @@ fn read_words(quality: Str) -> List<Word>? {
     }
 
     (word, after) = try read_word(rest, is_first: rest.size == quality.size)
-    words.push(word)
+    words.push(if rest.size < size_with_separator { when_listed(word) } else { word })
     rest = after
     while depth > 0 and rest.starts_with(")") {
       depth -= 1
