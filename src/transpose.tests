@@ -36,6 +36,12 @@ test "a bass note in the chord is spelled as part of it, unless that takes a dou
   expect shifted("E/G#", 11, "G#m") == "D#/G"
 }
 
+test "a bass note that's an altered fifth or a diminished seventh is spelled as that" {
+  expect shifted("B7b5/F Dm#5/A#", -2, "C") == "A7b5/Eb Cm#5/G#"
+  expect shifted("C#dim7/Bb G#dim7/F", -2, "C") == "Bdim7/Ab F#dim7/Eb"
+  expect shifted("Bdim7/Ab", 5, "F") == "Edim7/Db"
+}
+
 test "a shifted chord reads back as itself" (root: Note, bass: Note?, semitones: Int, key: Key) {
   written = each("", "m7b5", "6/9", "5", "(b5)", "dim", "+")
   tones = quality.tones_of(written) else panic("it's a quality")
