@@ -3,7 +3,7 @@
 import ./chord { Chord }
 import ./key { Key }
 import ./note { Fifths, Note, Pitch }
-import ./quality { Triad }
+import ./quality { Tones, Triad }
 
 // Spells a pitch that isn't in the key, as near as it can to the twelve notes from `flattest` on.
 // They're held between Gb and A#, so that a white piano key is never called E#, Cb or F##.
@@ -36,9 +36,10 @@ fn chord_note(pitch: Pitch, root: Note, distance: Int?) -> Note? {
 }
 
 // A bass that's the chord's own third or fifth is spelled as that, as in E/G# and never E/Ab.
-fn spell_bass(pitch: Pitch, root: Note, triad: Triad, key: Key) -> Note {
-  claim result.pitch() == pitch and bass_suits(result, root, triad, key)
+fn spell_bass(pitch: Pitch, root: Note, tones: Tones, key: Key) -> Note {
+  claim result.pitch() == pitch and bass_suits(result, root, tones, key)
 
+  triad = quality.triad_of(tones)
   if chord_note(pitch, root, triad.third) is some(third) { return third }
   if chord_note(pitch, root, triad.fifth) is some(fifth) { return fifth }
   key.scale_note(pitch) else outside_note(pitch, root.fifths() - 5)
@@ -104,21 +105,45 @@ spec fn has_usual_sign(root: Note, triad: Triad, key: Key) -> Bool {
   root.accidental == 0 or is_in_scale(root, key) or (root.accidental > 0) == is_sharp
 }
 
+// Whether the note sounds like a flat or sharp fifth that the chord has in place of the plain one.
+spec fn is_altered_fifth(note: Note, root: Note, tones: Tones) -> Bool {
+  not tones[7]
+    and if tones[6] { is_above(note, root, 6) } else { tones[8] and is_above(note, root, 8) }
+}
+
 // How many letters above the root a note should be, if it sounds like the chord's third or fifth.
-spec fn letters_above(note: Note, root: Note, triad: Triad) -> Int? {
+spec fn letters_above(note: Note, root: Note, tones: Tones) -> Int? {
+  triad = quality.triad_of(tones)
   third = if triad is :minor | :diminished { 3 } else { 4 }
   fifth = if triad is :diminished { 6 } else if triad is :augmented { 8 } else { 7 }
   if triad is not :thirdless and is_above(note, root, third) { return 2 }
-  if is_above(note, root, fifth) { 4 } else { none }
+  if is_above(note, root, fifth) or is_altered_fifth(note, root, tones) { 4 } else { none }
+}
+
+// Whether the note sounds like the chord's seventh, be it major, minor or diminished.
+spec fn is_seventh(note: Note, root: Note, tones: Tones) -> Bool {
+  if tones[10] { return is_above(note, root, 10) }
+  if tones[11] { return is_above(note, root, 11) }
+  quality.triad_of(tones) is :diminished and tones[9] and is_above(note, root, 9)
+}
+
+// Whether the note is written `letters` above the root, or none if that would take a double sign.
+spec fn has_letter(note: Note, root: Note, letters: Int) -> Bool? {
+  letter = (Int(root.letter) + letters).floor_mod(7)
+  sharps = (note.pitch() - [0, 2, 4, 5, 7, 9, 11][letter]).floor_mod(12)
+  if sharps is 11 | 0 | 1 { Int(note.letter) == letter } else { none }
 }
 
 // A bass that's the chord's third or fifth has that letter, if one sign is enough. Any other suits
-// the key.
-spec fn bass_suits(bass: Note, root: Note, triad: Triad, key: Key) -> Bool {
-  letters = letters_above(bass, root, triad) else return note_suits(bass, key)
-  letter = (Int(root.letter) + letters).floor_mod(7)
-  sharps = (bass.pitch() - [0, 2, 4, 5, 7, 9, 11][letter]).floor_mod(12)
-  if sharps is 11 | 0 | 1 { Int(bass.letter) == letter } else { note_suits(bass, key) }
+// the key, and a seventh has its own letter where that leaves a choice of sign.
+spec fn bass_suits(bass: Note, root: Note, tones: Tones, key: Key) -> Bool {
+  if letters_above(bass, root, tones) is some(letters) {
+    return has_letter(bass, root, letters) else note_suits(bass, key)
+  }
+
+  has_choice = bass.accidental != 0 and not is_in_scale(bass, key)
+  note_suits(bass, key)
+    and if has_choice and is_seventh(bass, root, tones) { has_letter(bass, root, 6) else true }
 }
 
 pub spec fn is_spelled_for(chord: Chord, key: Key) -> Bool {
@@ -126,7 +151,7 @@ pub spec fn is_spelled_for(chord: Chord, key: Key) -> Bool {
 
   note_suits(chord.root, key)
     and has_usual_sign(chord.root, chord.triad(), key)
-    and if chord.bass is some(bass) { bass_suits(bass, chord.root, chord.triad(), key) }
+    and if chord.bass is some(bass) { bass_suits(bass, chord.root, chord.tones, key) }
 }
 
 pub fn shift(chord: Chord, semitones: Int, new_key: Key) -> Chord {
@@ -142,8 +167,10 @@ pub fn shift(chord: Chord, semitones: Int, new_key: Key) -> Chord {
   claim if result.bass is some(bass) and bass.pitch() == result.root.pitch() { bass == result.root }
   claim never panics
 
-  triad = chord.triad()
-  root = spell_root(note.raise(chord.root.pitch(), semitones), triad, new_key)
-  bass = chord.bass.map(low => spell_bass(note.raise(low.pitch(), semitones), root, triad, new_key))
+  root = spell_root(note.raise(chord.root.pitch(), semitones), chord.triad(), new_key)
+  bass = chord.bass.map(low => {
+    spell_bass(note.raise(low.pitch(), semitones), root, chord.tones, new_key)
+  })
+
   Chord { ..chord, root, bass }
 }
