@@ -36,7 +36,8 @@
   the key's name. `--to` takes the key as given, but one such as A#, which needs double signs, becomes Bb.
 - Outside the key, a white piano key has its plain name, and a black one is spelled to keep its chord
   near the key: in C major, Bb and Ab, but C#m and G#dim.
-- A bass that's the chord's third or fifth is spelled as that, as in C#/E#, unless it needs a double sign.
+- A bass that's the chord's third or fifth is spelled as that, as in C#/E# and A7b5/Eb, unless it
+  needs a double sign.
 - A shifted F#b5 is printed with parentheses, as G(b5), since Gb5 is another chord.
 - Two names for the same root, bass and tones, such as A#m7 and Bbmin7, are one shape. An unfamiliar
   shape counts once, however often it's played.

@@ -58,8 +58,9 @@ finishes. `stet prove --list-claims` prints the claims.
   - A root that's in the key's scale has the scale's spelling. Outside the scale, a white piano key
     has its plain name, and a black one has the sign that the same step has in C major: Db, Eb, F#,
     Ab and Bb, but C#m and G#m, and always a sharp for a diminished chord.
-  - A bass that's the chord's third or fifth is spelled as that, if one sign is enough. Any other
-    has the scale's spelling if it's in the scale, or else its plain name if it's a white key.
+  - A bass that's the chord's third or fifth, even a flat or sharp fifth, is spelled as that, if one
+    sign is enough. Any other has the scale's spelling if it's in the scale, or else its plain name
+    if it's a white key. Failing those, a seventh is spelled as the seventh, as in Bdim7/Ab.
 - **The capo** (arrange.stet, capo.stet). For the song in its new key, no allowed fret leaves fewer
   unfamiliar shapes than the chosen one, and no lower fret leaves as few. The heading names that
   fret and the keys, and lists just the shapes on the sheet that the player doesn't know, once each.
@@ -78,7 +79,7 @@ finishes. `stet prove --list-claims` prints the claims.
   shape. So is keeping the rest of a name, such as `min7`, in the form that it was typed.
 - Guessing the key, which can be wrong for a song that changes key or avoids its home chord.
 - The choice between a sharp and a flat for a bass that's outside the scale, and isn't the chord's
-  third or fifth.
+  third, fifth or seventh.
 - That columns line up on a screen. The proofs take letters and their widths from the Unicode
   library, and add the widths up. A terminal may disagree, most of all about emoji.
 - Where tabs stop, what's shown for a letter or a name that has a control character, which gaps get

@@ -30,6 +30,15 @@ pub fn triad_of(tones: Tones) -> Triad {
   }
 }
 
+// The distance on the line of fifths to a flat or sharp fifth that replaces the plain one.
+pub fn altered_fifth(tones: Tones) -> Int? {
+  if tones[7] { none } else if tones[6] { -6 } else if tones[8] { 8 } else { none }
+}
+
+pub fn has_diminished_7(tones: Tones) -> Bool {
+  triad_of(tones) is :diminished and tones[9] and not (tones[10] or tones[11])
+}
+
 // In the table, 10 stands for whichever seventh the name has. `seventh` says if a word changes
 // that.
 const any_seventh = 10

@@ -36,13 +36,37 @@ fn chord_note(pitch: Pitch, root: Note, distance: Int?) -> Note? {
 }
 
 // A bass that's the chord's own third or fifth is spelled as that, as in E/G# and never E/Ab.
+fn third_or_fifth(pitch: Pitch, root: Note, tones: Tones) -> Note? {
+  claim if result is some(bass) {
+    bass.pitch() == pitch and is_third_or_fifth(bass, root, tones) == true
+  }
+
+  claim every bass: Note {
+    if result is none and bass.pitch() == pitch { is_third_or_fifth(bass, root, tones) is none }
+  }
+
+  triad = quality.triad_of(tones)
+  chord_note(pitch, root, triad.third)
+    else chord_note(pitch, root, triad.fifth)
+    else chord_note(pitch, root, quality.altered_fifth(tones))
+}
+
+// Spells a bass that's outside the key to lie near its root. Of the sevenths, only the diminished
+// one is too flat for that.
+fn outside_bass(pitch: Pitch, root: Note, tones: Tones) -> Note {
+  claim result.pitch() == pitch and -1 <= result.accidental <= 1 and not is_white_with_sign(result)
+  claim has_seventh_sign(result, root, tones)
+
+  is_diminished_7 = quality.has_diminished_7(tones) and pitch == note.raise(root.pitch(), 9)
+  outside_note(pitch, root.fifths() - if is_diminished_7 { 9 } else { 5 })
+}
+
 fn spell_bass(pitch: Pitch, root: Note, tones: Tones, key: Key) -> Note {
   claim result.pitch() == pitch and bass_suits(result, root, tones, key)
 
-  triad = quality.triad_of(tones)
-  if chord_note(pitch, root, triad.third) is some(third) { return third }
-  if chord_note(pitch, root, triad.fifth) is some(fifth) { return fifth }
-  key.scale_note(pitch) else outside_note(pitch, root.fifths() - 5)
+  third_or_fifth(pitch, root, tones)
+    else key.scale_note(pitch)
+    else outside_bass(pitch, root, tones)
 }
 
 // The claims go by letters and scale steps, and know nothing of the line of fifths.
@@ -134,16 +158,25 @@ spec fn has_letter(note: Note, root: Note, letters: Int) -> Bool? {
   if sharps is 11 | 0 | 1 { Int(note.letter) == letter } else { none }
 }
 
+// Whether the note is written as the chord's third or fifth, or none if it can't be.
+spec fn is_third_or_fifth(note: Note, root: Note, tones: Tones) -> Bool? {
+  opaque
+
+  has_letter(note, root, try letters_above(note, root, tones))
+}
+
+// Whether a note with a sign, if it sounds like the chord's seventh, is written as that.
+spec fn has_seventh_sign(note: Note, root: Note, tones: Tones) -> Bool {
+  opaque
+
+  note.accidental == 0 or not is_seventh(note, root, tones) or (has_letter(note, root, 6) else true)
+}
+
 // A bass that's the chord's third or fifth has that letter, if one sign is enough. Any other suits
 // the key, and a seventh has its own letter where that leaves a choice of sign.
 spec fn bass_suits(bass: Note, root: Note, tones: Tones, key: Key) -> Bool {
-  if letters_above(bass, root, tones) is some(letters) {
-    return has_letter(bass, root, letters) else note_suits(bass, key)
-  }
-
-  has_choice = bass.accidental != 0 and not is_in_scale(bass, key)
-  note_suits(bass, key)
-    and if has_choice and is_seventh(bass, root, tones) { has_letter(bass, root, 6) else true }
+  is_third_or_fifth(bass, root, tones)
+    else (note_suits(bass, key) and (is_in_scale(bass, key) or has_seventh_sign(bass, root, tones)))
 }
 
 pub spec fn is_spelled_for(chord: Chord, key: Key) -> Bool {
