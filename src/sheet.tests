@@ -66,6 +66,13 @@ test "chords and words wrap together, between words" {
   expect drawn("one   two", 4) == ["one", "two"]
 }
 
+test "an em space or a Japanese space ends a word too" {
+  expect drawn("[G]Amazing\u{2003}grace", 10) == ["G", "Amazing", "grace"]
+  expect drawn("さくら\u{3000}[G]さくら\u{3000}[C]やよいの", 14)
+    == ["        G", "さくら  さくら", "C", "やよいの"]
+  expect drawn("さくら\u{3000}さくら", 12) == ["さくら", "さくら"]
+}
+
 test "a chord that would run off the page takes its word to the next row" {
   expect drawn("it is [Cmaj7]I", 11) == ["      Cmaj7", "it is I"]
   expect drawn("it is [Cmaj7]I", 10) == ["it is", "Cmaj7", "I"]
