@@ -1,3 +1,4 @@
+import unicode
 import ./reading { Piece }
 import ./song
 
@@ -116,4 +117,33 @@ test "any three pieces are read back, above a line of plain words" {
       }
     }
   }
+}
+
+// A tab, and all of Unicode's spaces but the Ogham mark, which is seen, and those that forbid a
+// break.
+fn word_gaps() -> List<Char> {
+  var gaps: List<Char> = ['\t']
+  for code in 0..=0x3000 {
+    gap = Char.of(u32(code)) else continue
+    is_space = unicode.category(gap).label == "Zs"
+    if is_space and code is not 0x1680 | 0xa0 | 0x2007 | 0x202f { gaps.push(gap) }
+  }
+
+  gaps
+}
+
+type WordSize = Int where 1 <= it <= 8
+
+test "a word that fits the page is never cut, whatever spaces are around it" (
+  words: List<(WordSize, u8)>,
+  spare_columns: NarrowPage,
+) {
+  gaps = word_gaps()
+  expect gaps.size == 14
+  width = (words.map(((size, _)) => size).max() else 1) + spare_columns - 1
+  line = words.map(((size, gap)) => "{"o".repeat(size)}{gaps[gap % gaps.size]}").join("")
+  rows = drawn(line, width)
+  expect rows.flat_map(row => unicode.words(row).map(word => word.size))
+    == words.map(((size, _)) => size)
+  expect rows.all(row => unicode.display_width(row) <= width)
 }
