@@ -28,6 +28,8 @@
 - Where chords need room, words move apart, and a gap inside a word is filled with hyphens.
 - Rows end between words. A word that's wider than the page is cut where a chord starts, or else at
   the edge. An indent is kept on a line's first row, if the first word fits after it.
+- An em, thin or Japanese space ends a word, and is printed as one or two plain spaces. A no-break
+  space doesn't end one.
 - A row of chords with no words gets an empty line below it if words with no chords come next.
 - Tabs stop at every eighth column of the words, and one in a chord's name is a space. Other control
   characters and direction marks are shown as �. Words are set from left to right.

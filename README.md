@@ -82,8 +82,9 @@ finishes. `stet prove --list-claims` prints the claims.
   third, fifth or seventh.
 - That columns line up on a screen. The proofs take letters and their widths from the Unicode
   library, and add the widths up. A terminal may disagree, most of all about emoji.
-- Where tabs stop, what's shown for a letter or a name that has a control character, which gaps get
-  hyphens, that a row is filled before it's wrapped, and where a long word is cut.
+- Which characters are spaces, where tabs stop, what's shown for a letter or a name that has a
+  control character, which gaps get hyphens, that a row is filled before it's wrapped, and where a
+  long word is cut.
 - All of main.stet: reading the options and the file, passing the song from each step to the next,
   messages and exit codes.
 - That the command doesn't crash or hang, on damaged input or on very long songs.

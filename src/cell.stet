@@ -4,28 +4,43 @@ import unicode
 import ./song { Change, Line }
 
 const tab_stop = 8
+const wide_space = "\u{3000}"
+
+// Whether it's a space that a line may break at, other than the plain one and the tab.
+fn is_other_space(text: Str) -> Bool {
+  text.bytes.decode_char(0) is some((c, size))
+    and size == text.size
+    and c is '\u{2000}'..='\u{2006}' | '\u{2008}'..='\u{200a}' | '\u{205f}' | '\u{3000}'
+}
 
 // Text, and the number of columns that it takes in a terminal.
 pub type Label { pub readonly text: Text, pub readonly width: Size }
   claim if unicode.display_width(@text) returns columns { @width == columns }
   claim every byte in @text.bytes { byte >= ' ' and byte != 127 }
 
-// Whether the label is the text that was written, unless that isn't safe to print.
+// Whether the label is the text that was written, unless that isn't safe to print. Any kind of
+// space is shown as the plain one, so that the layout has only one to look for.
 spec fn Label.shows(self, written: [u8]) -> Bool {
   opaque
 
   written.utf8() is some(text)
     and @text.is_empty() == text.is_empty()
-    and (@text == text or text.chars.remaining().any(c => c.is_unsafe_to_print()) or text.has('\t'))
+    and if is_other_space(text) {
+      @text == " "
+    } else {
+      @text == text or text.chars.remaining().any(c => c.is_unsafe_to_print()) or text.has('\t')
+    }
 }
 
 // A tab or any other control character would move the cursor, and so what's printed after it.
 fn label(written: Str) -> Label {
   claim result.shows(written)
-  claim if written == "\t" { result.text == " " }
+  claim if written == "\t" or written == wide_space { result.text == " " }
   claim result.text.is_empty() == written.is_empty()
 
-  text = if written.has('\t') {
+  text: Text = if is_other_space(written) {
+    " "
+  } else if written.has('\t') {
     printf.replace_control_chars(written.replace("\t", " "))
   } else {
     printf.replace_control_chars(written)
@@ -60,7 +75,8 @@ spec fn is_letter(lyric: Str, start: Int, end: Int) -> Bool {
     and unicode.first_graphemes(rest, 1).size == end - start
 }
 
-// A cell shows a letter of the lyric, or holds a chord with no syllable, or fills out a tab.
+// A cell shows a letter of the lyric, or holds a chord with no syllable, or fills out a tab or a
+// wide space.
 spec fn Cell.is_from(self, lyric: Str) -> Bool {
   Span { start, end } = @source
   if start != end {
@@ -68,7 +84,9 @@ spec fn Cell.is_from(self, lyric: Str) -> Bool {
   }
 
   if @chord is not none { return @letter.text.is_empty() }
-  @letter.text == " " and lyric.bytes.get(start - 1) == '\t'
+  @letter.text == " "
+    and (lyric.bytes.get(start - 1) == '\t'
+      or lyric.bytes.slice(start - 3, start) == wide_space.bytes)
 }
 
 // Whether the cells show all of the lyric up to `end`, in order.
@@ -116,6 +134,12 @@ fn chord_alone(change: Change, at: Size) -> Cell {
   }
 }
 
+// How many more spaces a tab or a wide space needs, after a first one that ends at `column`.
+fn spaces_to_fill(grapheme: Str, column: Int) -> Int {
+  if grapheme == "\t" { return column.round_up(tab_stop) - column }
+  if grapheme == wide_space { 1 } else { 0 }
+}
+
 pub fn cells_of(line: Line) -> List<Cell> {
   claim show_line(result, line)
 
@@ -145,7 +169,7 @@ pub fn cells_of(line: Line) -> List<Cell> {
     letter = label(grapheme)
     column += letter.width
     cells.push(Cell { letter, chord, source: proof_only(Span { start, end }) })
-    while grapheme == "\t" and column % tab_stop != 0 {
+    for _ in 0..spaces_to_fill(grapheme, column) {
       cells.push(Cell { letter, source: proof_only(Span { start: end, end }) })
       column += 1
     }

@@ -13,6 +13,7 @@ pub table Piece | text: Str | is_chord: Bool = false {
   escape        | "\u{1b}"
   space         | " "
   tab           | "\t"
+  wide_space    | "\u{3000}"
   label         | "[x2]"
 }
 
@@ -23,6 +24,8 @@ pub fn song_text(lines: [List<Piece>]) -> Text {
 pub fn chord_names(lines: [List<Piece>]) -> List<Text> {
   lines.flat_map(pieces => pieces.filter(piece => piece.is_chord)).map(piece => "{piece.text}")
 }
+
+fn is_gap(piece: Piece) -> Bool { piece is :space | :tab | :wide_space }
 
 fn as_typed(piece: Piece) -> Text {
   if piece.is_chord { "[{piece.text}]" } else { piece.text }
@@ -59,10 +62,9 @@ fn read_song(lines: [List<Piece>]) -> (List<Letter>, List<Cue>) {
     var gap = Gap.line_break
     for at, piece in pieces {
       if piece.is_chord {
-        has_syllable =
-          pieces.get(at + 1) is some(next) and not next.is_chord and next is not :space | :tab
+        has_syllable = pieces.get(at + 1) is some(next) and not next.is_chord and not is_gap(next)
         cues.push(Cue { letters_before: letters.size, has_syllable })
-      } else if piece is :space | :tab {
+      } else if is_gap(piece) {
         if gap is :nothing { gap = :space }
       } else {
         for text in letters_of(if piece is :escape { "\u{fffd}" } else { piece.text }) {
