@@ -184,7 +184,11 @@ pub spec fn is_spelled_for(chord: Chord, key: Key) -> Bool {
 
   note_suits(chord.root, key)
     and has_usual_sign(chord.root, chord.triad(), key)
-    and if chord.bass is some(bass) { bass_suits(bass, chord.root, chord.tones, key) }
+    and if chord.bass is some(bass) {
+      bass_suits(bass, chord.root, chord.tones, key)
+        // One pitch never has two names in a chord, as in G#/Ab.
+        and if bass.pitch() == chord.root.pitch() { bass == chord.root }
+    }
 }
 
 pub fn shift(chord: Chord, semitones: Int, new_key: Key) -> Chord {
@@ -195,9 +199,6 @@ pub fn shift(chord: Chord, semitones: Int, new_key: Key) -> Chord {
   claim -1 <= result.root.accidental <= 1
   claim if result.bass is some(bass) { -1 <= bass.accidental <= 1 }
   claim if is_white_with_sign(result.root) { is_in_scale(result.root, new_key) }
-
-  // One pitch never has two names in a chord, as in G#/Ab.
-  claim if result.bass is some(bass) and bass.pitch() == result.root.pitch() { bass == result.root }
   claim never panics
 
   root = spell_root(note.raise(chord.root.pitch(), semitones), chord.triad(), new_key)
