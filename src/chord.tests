@@ -130,6 +130,7 @@ test "extensions, alterations and omissions give their tones" {
   expect_tones(["Calt", "C7alt"], [0, 1, 3, 4, 6, 8, 10])
   expect_tones(["C7no3", "C7(omit3)", "Cm7no3"], [0, 7, 10])
   expect_tones(["C7no5", "C7(omit5)"], [0, 4, 10])
+  expect_tones(["Cmiomit5", "Cm(no5th)"], [0, 3])
   expect_tones(["Cma11", "C^11"], [0, 2, 4, 5, 7, 11])
   expect_tones(["Cma13", "Cmaj7/9/13"], [0, 2, 4, 7, 9, 11])
   expect_tones(["Cm/maj7", "Cm#7", "C–Δ"], [0, 3, 7, 11])

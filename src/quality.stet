@@ -81,8 +81,8 @@ table Word | spellings: Str | adds: [Int] | removes: [Int] = [] | seventh: Int? 
   sharp_11        | "#11 +11 #4 add#11 add#4" | [6]
   flat_13         | "b13 -13 b6 addb13 addb6" | [8]
   altered         | "alt"                     | [10, 1, 3, 6, 8] | [7]
-  no_third        | "no3 no3rd"               | []               | [3, 4]
-  no_fifth        | "no5 no5th"               | []               | [7]
+  no_third        | "no3 no3rd omit3 omit3rd" | []               | [3, 4]
+  no_fifth        | "no5 no5th omit5 omit5th" | []               | [7]
   footnote        | "*"                       | []
 }
 
@@ -97,9 +97,9 @@ const variants: List<(Text, Text)> = [
   ("Aug", "aug"),
   ("Sus", "sus"),
   ("Add", "add"),
-  ("omit", "no"),
   ("add ", "add"),
   ("no ", "no"),
+  ("omit ", "omit"),
   ("/4", "/add4"),
 ]
 
