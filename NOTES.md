@@ -2,11 +2,26 @@
 
 ## Open questions
 - **Which key is a song in?** The spec's songs don't say. The key is guessed from the chords and
-  printed at the top of a shifted sheet, and `--from` overrides it.
+  printed at the top of a shifted sheet, and `--from` overrides it. A short loop can mislead it:
+  Gmaj7 Cmaj7 is taken to be in C, and C E7 Am F in F, so `--to` shifts them by the wrong amount.
+  The alternative is to make `--to` need `--from`.
 - **What does `--to D` mean for a song in a minor key?** It could be D minor, or a sign that the
   guess is wrong. It's refused, with a message that offers both mends.
 - **Does knowing D cover D7 or D/F#?** No: they're fingered differently, so each is its own shape.
 - **How high may the capo go?** Up to fret 11, which reaches every key, unless `--max-capo` is lower.
+- **Should a bracket that only looks like a chord get a warning?** `[G C]`, `[(G)]`, `[G ]`, `[D/f#]`,
+  `[D/F#*]`, `[Co]`, `[C(dim)]` and `[C7(9-)]` are words, so they stay in the old key, silently. A
+  warning would catch them, but would also go off for some labels.
+- **Is `[A]` or `[B]` alone on its line a section's label?** It's taken as a chord, so it's shifted, and
+  counts toward the key and the capo. As a label, a lone chord of an intro wouldn't be shifted.
+- **Is Bbb5 a B flat with a flat fifth?** It's read as a power chord on B double flat, and Ebb9
+  likewise, so the root is a semitone lower. Bb(b5) and Eb(b9) are safe.
+- **E# or F, outside the key?** A white key has its plain name, so F# minor has F#m/F and Fdim, where
+  a theory book has F#m/E# and E#dim. But a chord's own third or fifth wins, as in C#/E# and F7b5/Cb.
+- **Which other characters end a line?** Only LF and CR LF do. A lone CR or U+2028, which some editors
+  save, is shown as �, and the two lines are joined.
+- **Are right-to-left songs needed?** Words are set from left to right, so a terminal that reverses
+  Hebrew or Arabic moves the syllables out from under their chords.
 
 ## Rules that always hold
 1. Each chord starts above its own syllable, even after the line is wrapped.
@@ -21,18 +36,18 @@
 7. No line is wider than the page, unless a single chord or letter is.
 
 ## Other rules
-- A bracket holds one chord, with a capital root and bass. `[G C]`, `[(G)]` and `[am]` are words,
-  and aren't shifted. `[A]` is always a chord, even if it was meant as a section's label.
+- A bracket holds one chord, with a capital root and bass.
 - A chord that's followed by a space is set above that space. Of several chords in a row, the last
   gets the syllable.
-- Where chords need room, words move apart, and a gap inside a word is filled with hyphens.
+- Where chords need room, words move apart, and a gap between two letters of a word is filled with
+  hyphens, except in wide scripts such as Chinese and Korean.
 - Rows end between words. A word that's wider than the page is cut where a chord starts, or else at
   the edge. An indent is kept on a line's first row, if the first word fits after it.
 - An em, thin or Japanese space ends a word, and is printed as one or two plain spaces. A no-break
   space doesn't end one.
 - A row of chords with no words gets an empty line below it if words with no chords come next.
 - Tabs stop at every eighth column of the words, and one in a chord's name is a space. Other control
-  characters and direction marks are shown as �. Words are set from left to right.
+  characters and direction marks are shown as �.
 - Chords stay as they were written unless there's a `--to`, a `--by` or a capo. `--by 0` respells them.
 - `--by` and the capo choose Db, F#, Ebm and G#m over C#, Gb, D#m and Abm, and a whole octave keeps
   the key's name. `--to` takes the key as given, but one such as A#, which needs double signs, becomes Bb.
@@ -47,4 +62,4 @@
   C13 without its ninth. C2 and C4 are suspended, but Cm2 and Cm4 keep their third.
 - The heading names each unfamiliar shape by its first chord, printed as a shifted one would be. So a
   sheet that isn't shifted may have A♯ or F#b5 where its heading has A# or F#(b5).
-- A song with no chords gets no heading, unless `--from` gives its key.
+- There's a heading only with `--to`, `--by` or `--knows`, and a song with no chords needs `--from` too.

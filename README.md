@@ -69,27 +69,29 @@ finishes. `stet prove --list-claims` prints the claims.
   is on the same letter. No letter or name that's drawn has an ASCII control character.
 - **Wrapping** (layout.stet). A chord and its letter get one column of one row. A chord never touches
   a later chord, and letters never overlap. Nothing is lost or reordered, and only a row's first
-  letter or chord can pass the page's edge. Given how much fits on a row, it ends between words if
-  it can.
+  letter or chord can pass the page's edge. Given how much fits on a row, the place that's chosen to
+  end it is between words if it can be.
 - **Drawing** (sheet.stet). Each chord and letter is printed after just enough padding to start in
   its column. The sheet has every row in order, with its chords directly above its words.
 
 ## What's only tested
 - Which names are chords or keys, and which tones a name stands for, and so which names are the same
-  shape. So is keeping the rest of a name, such as `min7`, in the form that it was typed.
+  shape. So is keeping the rest of a name, such as `min7`, in the form that it was typed. A chord
+  whose name isn't recognized stays in its brackets, in the old key.
 - Guessing the key, which can be wrong for a song that changes key or avoids its home chord.
 - The choice between a sharp and a flat for a bass that's outside the scale, and isn't the chord's
   third, fifth or seventh.
 - That columns line up on a screen. The proofs take letters and their widths from the Unicode
   library, and add the widths up. A terminal may disagree, most of all about emoji.
 - Which characters are spaces, where tabs stop, what's shown for a letter or a name that has a
-  control character, which gaps get hyphens, that a row is filled before it's wrapped, and where a
-  long word is cut.
+  control character, which gaps get hyphens, that a row is filled before it's wrapped and ends at the
+  chosen place, and where a long word is cut.
 - All of main.stet: reading the options and the file, passing the song from each step to the next,
   messages and exit codes.
 - That the command doesn't crash or hang, on damaged input or on very long songs.
 
 Tests also read generated sheets back as a singer would (src/reading.tests). Their songs have several
 lines, tabs, accents, wide letters and hyphens, and go through the whole command with a shift and a capo.
+Others put chords' names together from their parts (src/notation.tests), and check their notes.
 
 No rule rests on a check at run time. Indexes and sums that aren't proved safe are guarded there.
