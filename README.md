@@ -60,7 +60,8 @@ finishes. `stet prove --list-claims` prints the claims.
     Ab and Bb, but C#m and G#m, and always a sharp for a diminished chord.
   - A bass that's the chord's third or fifth, even a flat or sharp fifth, is spelled as that, if one
     sign is enough. Any other has the scale's spelling if it's in the scale, or else its plain name
-    if it's a white key. Failing those, a seventh is spelled as the seventh, as in Bdim7/Ab.
+    if it's a white key. Failing those, a seventh is spelled as the seventh, as in Bdim7/Ab, again if
+    one sign is enough.
 - **The capo** (arrange.stet, capo.stet). For the song in its new key, no allowed fret leaves fewer
   unfamiliar shapes than the chosen one, and no lower fret leaves as few. The heading names that
   fret and the keys, and lists just the shapes on the sheet that the player doesn't know, once each.
@@ -78,7 +79,8 @@ finishes. `stet prove --list-claims` prints the claims.
 - Which names are chords or keys, and which tones a name stands for, and so which names are the same
   shape. So is keeping the rest of a name, such as `min7`, in the form that it was typed. A chord
   whose name isn't recognized stays in its brackets, in the old key.
-- Guessing the key, which can be wrong for a song that changes key or avoids its home chord.
+- Guessing the key, which can be wrong for a song that changes key, avoids its home chord, or is
+  only a short loop.
 - The choice between a sharp and a flat for a bass that's outside the scale, and isn't the chord's
   third, fifth or seventh.
 - That columns line up on a screen. The proofs take letters and their widths from the Unicode
