@@ -1,27 +1,11 @@
 # Notes
 
 ## Open questions
-- **Which key is a song in?** The spec's songs don't say. The key is guessed from the chords and
-  printed at the top of a shifted sheet, and `--from` overrides it. A short loop can mislead it:
-  Gmaj7 Cmaj7 is taken to be in C, and C E7 Am F in F, so `--to` shifts them by the wrong amount.
-  The alternative is to make `--to` need `--from`.
-- **What does `--to D` mean for a song in a minor key?** It could be D minor, or a sign that the
-  guess is wrong. It's refused, with a message that offers both mends.
-- **Does knowing D cover D7 or D/F#?** No: they're fingered differently, so each is its own shape.
-- **How high may the capo go?** Up to fret 11, which reaches every key, unless `--max-capo` is lower.
 - **Should a bracket that only looks like a chord get a warning?** `[G C]`, `[(G)]`, `[G ]`, `[D/f#]`,
   `[D/F#*]`, `[Co]`, `[C(dim)]` and `[C7(9-)]` are words, so they stay in the old key, silently. A
   warning would catch them, but would also go off for some labels.
-- **Is `[A]` or `[B]` alone on its line a section's label?** It's taken as a chord, so it's shifted, and
-  counts toward the key and the capo. As a label, a lone chord of an intro wouldn't be shifted.
-- **Is Bbb5 a B flat with a flat fifth?** It's read as a power chord on B double flat, and Ebb9
-  likewise, so the root is a semitone lower. Bb(b5) and Eb(b9) are safe.
-- **E# or F, outside the key?** A white key has its plain name, so F# minor has F#m/F and Fdim, where
-  a theory book has F#m/E# and E#dim. But a chord's own third or fifth wins, as in C#/E# and F7b5/Cb.
 - **Which other characters end a line?** Only LF and CR LF do. A lone CR or U+2028, which some editors
   save, is shown as �, and the two lines are joined.
-- **Are right-to-left songs needed?** Words are set from left to right, so a terminal that reverses
-  Hebrew or Arabic moves the syllables out from under their chords.
 
 ## Rules that always hold
 1. Each chord starts above its own syllable, even after the line is wrapped.
@@ -31,8 +15,8 @@
 4. Every root and bass note moves by the same number of semitones, and the rest of the chord's name
    stays the same.
 5. Shifted chords are spelled to suit the new key, and never with a double sharp or flat.
-6. The shapes that I'm shown sound in the key that I asked for, and no other capo position leaves me
-   fewer unfamiliar shapes.
+6. The shapes that I'm shown sound in the key that I asked for. The capo is never above the limit,
+   and no fret within the limit leaves me fewer unfamiliar shapes.
 7. No line is wider than the page, unless a single chord or letter is.
 
 ## Other rules

@@ -41,6 +41,20 @@ It reads chords such as `F#m7b5`, `E♭maj9`, `C6/9`, `A7sus4`, `C7(b9,#11)`, `E
 isn't shifted. It exits with 1 if the song can't be read or the sheet can't be written, and with 2
 for a mistake in the options.
 
+## Limits
+- The key is guessed from the chords, and a short loop can mislead the guess: Gmaj7 Cmaj7 is taken to
+  be in C, so `--to` shifts it by the wrong amount. Check the heading, and give `--from` if it's wrong.
+- A shift can't turn a minor song into a major one, or back. For a minor song, `--to D` is refused:
+  write `--to Dm`.
+- Knowing D doesn't cover D7 or D/F#. List each shape in `--knows`.
+- `[A]` is a chord even when it's alone on a line, so write such a label without brackets.
+- `Bbb5` is a power chord on B double flat, and `Ebb9` is on E double flat. For a flat fifth or ninth,
+  write `Bb(b5)` or `Eb(b9)`.
+- Outside the key, a white piano key has its plain name, so F# minor has F#m/F and Fdim where a theory
+  book has F#m/E# and E#dim.
+- Right-to-left songs aren't supported. A terminal that reverses Hebrew or Arabic moves the syllables
+  out from under their chords.
+
 ## What's proved
 Each step from a song's text to its sheet has its own proof, for every input on which the step
 finishes. `stet prove --list-claims` prints the claims.
