@@ -33,7 +33,7 @@ There's a longer song to try: `out/songsheet songs/amazing-grace.txt --by -2`.
 | `-b`, `--by SEMITONES` | Shifts it up, or down if the number is negative. |
 | `-f`, `--from KEY` | Gives the key that it's written in. Use it if the heading shows a wrong guess. |
 | `-k`, `--knows CHORDS` | Lists the shapes that the player knows, with commas or spaces between them. |
-| `--max-capo FRET` | Keeps the capo at or below a fret. The default is 11. |
+| `--max-capo FRET` | Keeps the capo at or below a fret, from 0 to 11. The default is 7. |
 | `-w`, `--width COLUMNS` | Sets the page's width. The default is 80. |
 
 It reads chords such as `F#m7b5`, `E♭maj9`, `C6/9`, `A7sus4`, `C7(b9,#11)`, `Em/maj7`, `G(no3rd)`,

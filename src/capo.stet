@@ -7,7 +7,10 @@ import ./transpose
 part proofs/capo
 
 // From the twelfth fret on, the same shapes come round again.
-pub const last_fret = 11
+const last_fret = 11
+
+// A higher capo leaves little room for a hand.
+pub const default_max_fret = 7
 
 // Fret 0 is no capo.
 pub type Fret = Int where 0 <= it <= last_fret, "has to be from 0 to 11"

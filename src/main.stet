@@ -18,7 +18,7 @@ data Options {
   from_key: Key?,         // the key that it's written in (default: guessed from its chords)
   // choose a capo position for a player who knows these shapes, such as G,C,D,Em
   knows: List<Text>,
-  max_capo: Fret?,        // put the capo no higher than this fret (default: 11)
+  max_capo: Fret?,        // put the capo no higher than this fret (default: 7)
   width: PageWidth = 80,  // wrap lines at this many columns
 }
   where to_key is none or semitones is none, "give --to or --by, and not both",
@@ -40,9 +40,11 @@ fn Options.shift(self) -> Shift? {
 }
 
 fn Options.player(self) -> Player? {
+  claim if succeeds and result is some(player) { player.max_fret == (@max_capo else 7) }
+
   if @knows.is_empty() { return none }
   known = @knows.flat_map(names => chord.parse_list(names)).map(capo.shape_of)
-  Player { known, max_fret: @max_capo else capo.last_fret }
+  Player { known, max_fret: @max_capo else capo.default_max_fret }
 }
 
 fn make_sheet(text: Str, request: Request, width: PageWidth) -> Text {

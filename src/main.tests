@@ -108,14 +108,15 @@ test "--knows chooses a capo, and the sheet shows the shapes to play" with scena
       " A      A7         D         A",
       "Amazing grace, how sweet the sound",
     ])
-    expect run_command("--knows G,C,D", input: "[F]la [A♯]la [C]la [F]la") == printed([
-      "Key: F",
-      "Capo: fret 10 (play in G)",
-      "Unfamiliar shapes: none",
-      "",
-      "G  C  D  G",
-      "la la la la",
-    ])
+    expect run_command("--knows G,C,D --max-capo 11", input: "[F]la [A♯]la [C]la [F]la")
+      == printed([
+        "Key: F",
+        "Capo: fret 10 (play in G)",
+        "Unfamiliar shapes: none",
+        "",
+        "G  C  D  G",
+        "la la la la",
+      ])
     expect run_command("--knows G,C,D --max-capo 0", input: "[F]la [Bb]la [C]la [F]la") == printed([
       "Key: F",
       "Capo: none",
@@ -124,6 +125,24 @@ test "--knows chooses a capo, and the sheet shows the shapes to play" with scena
       "F  Bb C  F",
       "la la la la",
     ])
+  })
+}
+
+test "the capo goes no higher than fret 7, unless --max-capo says so" with scenarios {
+  with_tool(() => {
+    input = "[G]Row, [Em]row, [C]row your [D]boat\n"
+    options = "--from G --knows G,C,D,Em,A"
+    in_g = ["Unfamiliar shapes: none", "", "G    Em   C        D", "Row, row, row your boat"]
+    in_d = ["Unfamiliar shapes: Bm", "", "D    Bm   G        A", "Row, row, row your boat"]
+    expect run_command("{options} --to D", input)
+      == printed(["Key: D (from G)", "Capo: fret 7 (play in G)"] + in_g)
+    expect run_command("{options} --to Eb", input)
+      == printed(["Key: Eb (from G)", "Capo: fret 1 (play in D)"] + in_d)
+    expect run_command("{options} --to F#", input)
+      == printed(["Key: F# (from G)", "Capo: fret 4 (play in D)"] + in_d)
+    expect run_command("{options} --to F# --max-capo 11", input)
+      == printed(["Key: F# (from G)", "Capo: fret 11 (play in G)"] + in_g)
+    expect run_command("--help").stdout.contains("no higher than this fret (default: 7)")
   })
 }
 
