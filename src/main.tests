@@ -31,6 +31,15 @@ test "a song that can't be read is reported" with scenarios {
   })
 }
 
+test "a lone CR, U+2028 or U+2029 ends a line" with scenarios {
+  with_tool(() => {
+    for end in ["\r", "\u{2028}", "\u{2029}"] {
+      expect run_command("", input: "[G]Row your boat{end}[D]down the [G]stream{end}[G C D]{end}")
+        == printed(["G", "Row your boat", "D        G", "down the stream", "[G C D]"])
+    }
+  })
+}
+
 test "--width wraps the sheet" with scenarios {
   with_tool(() => {
     expect run_command("grace.txt --width 20")
