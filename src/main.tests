@@ -1,6 +1,6 @@
 // These tests run the real main on a simulated machine.
 import server/scenarios { CommandResult, run_command }
-import ./reading { Piece }
+import ./reading { Ending, Piece }
 
 const grace = "A[G]mazing [G7]grace, how [C]sweet the [G]sound\n"
 
@@ -37,6 +37,23 @@ test "a lone CR, U+2028 or U+2029 ends a line" with scenarios {
       expect run_command("", input: "[G]Row your boat{end}[D]down the [G]stream{end}[G C D]{end}")
         == printed(["G", "Row your boat", "D        G", "down the stream", "[G C D]"])
     }
+  })
+}
+
+test "a song gives the same result, whichever line endings it's saved with" (
+  lines: List<List<Piece>>,
+  is_last_line_ended: Bool,
+  mixed: List<Ending>,
+) with scenarios {
+  with_tool(() => {
+    ended = reading.song_text(lines)
+    text: Text = if is_last_line_ended { ended } else { ended.trim_suffix("\n") }
+    expected = run_command("--by 2", input: text)
+    for ending in Ending.all {
+      expect run_command("--by 2", input: reading.saved_with(text, [ending])) == expected
+    }
+
+    expect run_command("--by 2", input: reading.saved_with(text, mixed + [:cr])) == expected
   })
 }
 

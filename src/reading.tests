@@ -21,6 +21,31 @@ pub fn song_text(lines: [List<Piece>]) -> Text {
   lines.map(pieces => pieces.map(as_typed).join("") + "\n").join("")
 }
 
+pub table Ending      | text: Str {
+  lf                  | "\n"
+  cr_lf               | "\r\n"
+  cr                  | "\r"
+  line_separator      | "\u{2028}"
+  paragraph_separator | "\u{2029}"
+}
+
+// Replaces each LF of the text with the next of the endings, going round them.
+pub fn saved_with(text: Str, endings: [Ending]) -> Text {
+  var saved = ""
+  for at, line in text.split('\n').list() {
+    if at > 0 {
+      ending = endings[(at - 1) % endings.size]
+
+      // An LF straight after a CR would be the rest of that ending, and not another.
+      saved.add(if ending is :lf and saved.ends_with("\r") { "\r\n" } else { ending.text })
+    }
+
+    saved.add(line)
+  }
+
+  saved
+}
+
 pub fn chord_names(lines: [List<Piece>]) -> List<Text> {
   lines.flat_map(pieces => pieces.filter(piece => piece.is_chord)).map(piece => "{piece.text}")
 }
