@@ -4,8 +4,6 @@
 - **Should a bracket that only looks like a chord get a warning?** `[G C]`, `[(G)]`, `[G ]`, `[D/f#]`,
   `[D/F#*]`, `[Co]`, `[C(dim)]` and `[C7(9-)]` are words, so they stay in the old key, silently. A
   warning would catch them, but would also go off for some labels.
-- **Which other characters end a line?** Only LF and CR LF do. A lone CR or U+2028, which some editors
-  save, is shown as �, and the two lines are joined.
 
 ## Rules that always hold
 1. Each chord starts above its own syllable, even after the line is wrapped.
@@ -18,6 +16,7 @@
 6. The shapes that I'm shown sound in the key that I asked for. The capo is never above the limit,
    and no fret within the limit leaves me fewer unfamiliar shapes.
 7. No line is wider than the page, unless a single chord or letter is.
+8. A song gives the same sheet, whichever of the five line endings it's saved with.
 
 ## Other rules
 - A bracket holds one chord, with a capital root and bass.

@@ -41,6 +41,8 @@ It reads chords such as `F#m7b5`, `E♭maj9`, `C6/9`, `A7sus4`, `C7(b9,#11)`, `E
 isn't shifted. It exits with 1 if the song can't be read or the sheet can't be written, and with 2
 for a mistake in the options.
 
+A line ends with LF, CR LF, CR, U+2028 or U+2029, and a song may mix them.
+
 ## Limits
 - The key is guessed from the chords, and a short loop can mislead the guess: Gmaj7 Cmaj7 is taken to
   be in C, so `--to` shifts it by the wrong amount. Check the heading, and give `--from` if it's wrong.
@@ -59,8 +61,9 @@ for a mistake in the options.
 Each step from a song's text to its sheet has its own proof, for every input on which the step
 finishes. `stet prove --list-claims` prints the claims.
 
-- **Reading** (song.stet). Every bracket that holds a chord's name is taken out as a chord, and
-  putting those back at their places gives the line as it was typed.
+- **Reading** (song.stet). Each of the five line endings is read as one LF, and nothing else ends a
+  line. Every bracket that holds a chord's name is taken out as a chord, and putting those back at
+  their places gives the line as it was typed.
 - **Names** (song.stet, chord.stet). The name that each chord carries to the sheet, shifted or not,
   is one that songsheet reads as that same chord.
 - **Shifting** (arrange.stet). Every root and bass note moves by the same number of semitones, which

@@ -97,11 +97,34 @@ spec fn is_read_from(line: Line, text: Str) -> Bool {
   }
 }
 
-pub fn parse(text: Str) -> Song {
-  claim result.lines.size == text.lines().size
-  claim every at, line in text.lines() { is_read_from(result.lines[at], line) }
+// The size of the line ending that the text begins with, or 0 if it begins with none.
+spec fn ending_size(text: [u8]) -> Int {
+  if text.starts_with("\u{2028}") or text.starts_with("\u{2029}") { return 3 }
+  if text.starts_with("\r\n") { return 2 }
+  if text.starts_with("\r") or text.starts_with("\n") { 1 } else { 0 }
+}
 
-  Song { lines: text.lines().map(parse_line) }
+// The text as it's read from left to right, with an LF for each ending and all else as it was.
+spec fn ended_by_lf(text: [u8]) -> [u8] {
+  decreases text.size
+
+  first = text.first() else return []
+  size = ending_size(text)
+  if size > 0 { ['\n'] + ended_by_lf(text[size..]) } else { [first] + ended_by_lf(text[1..]) }
+}
+
+// Turns each line ending into one LF. CR LF goes first, so that it isn't taken for two.
+pub fn with_lf_endings(text: Str) -> Text {
+  claim result == ended_by_lf(text) by { replacing_ends_lines(text) }
+
+  text.replace("\r\n", "\n").replace("\r", "\n").replace("\u{2028}", "\n").replace("\u{2029}", "\n")
+}
+
+pub fn parse(text: Str) -> Song {
+  claim result.lines.size == with_lf_endings(text).lines().size
+  claim every at, line in with_lf_endings(text).lines() { is_read_from(result.lines[at], line) }
+
+  Song { lines: with_lf_endings(text).lines().map(parse_line) }
 }
 
 pub fn parse_line(text: Str) -> Line {

@@ -34,3 +34,18 @@ test "putting the chords back gives the line that was read" (pieces: List<Piece>
   expect restored == text
   expect line.changes.size == text.count("[Am]") + text.count("[G]")
 }
+
+fn lyrics(text: Str) -> List<Text> { parse(text).lines.map(line => line.lyric) }
+
+test "CR LF is one ending, and any other pair is two" {
+  expect lyrics("a\r\nb") == ["a", "b"]
+  pair = each("\n\r", "\r\r", "\r\r\n", "\r\u{2028}", "\u{2028}\n", "\u{2028}\u{2029}")
+  expect lyrics("a{pair}b") == ["a", "", "b"]
+}
+
+test "no other character ends a line" {
+  for code in 0..=0x3000 {
+    c = Char.of(u32(code)) else continue
+    if code is not 0xa | 0xd | 0x2028 | 0x2029 { expect lyrics("a{c}b") == ["a{c}b"] }
+  }
+}
