@@ -10,6 +10,14 @@ fn with_tool(scene: fn()) {
 
 fn printed(lines: [Str]) -> CommandResult { CommandResult { stdout: lines.join("\n") + "\n" } }
 
+fn warning(line_number: Int, bracket: Str) -> Text {
+  "songsheet: line {line_number}: {bracket} isn't a chord, so it stays as written\n"
+}
+
+fn warned(lines: [Str], warnings: [Text]) -> CommandResult {
+  CommandResult { ..printed(lines), stderr: warnings.join("") }
+}
+
 fn refused(exit_code: Int, message: Str) -> CommandResult {
   CommandResult { exit_code, stderr: "songsheet: {message}\n" }
 }
@@ -107,6 +115,15 @@ test "no chord is left behind in the old key" with scenarios {
       "A F#m/maj7 Dadd♭9 E7/b9 A(no3rd) ESus4 A/C#",
       "a b        c      d     e        f     g",
     ])
+  })
+}
+
+test "chords that stay in the old key get a warning" with scenarios {
+  with_tool(() => {
+    expect run_command("--from G --to A", input: "[G C D]\n[G]Row, [D/f#]row\n") == warned(
+      ["Key: A (from G)", "", "[G C D]", "A", "Row, [D/f#]row"],
+      [warning(1, "[G C D]"), warning(2, "[D/f#]")],
+    )
   })
 }
 
