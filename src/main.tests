@@ -1,5 +1,6 @@
 // These tests run the real main on a simulated machine.
 import server/scenarios { CommandResult, run_command }
+import ./brackets { Token }
 import ./reading { Ending, Piece }
 
 const grace = "A[G]mazing [G7]grace, how [C]sweet the [G]sound\n"
@@ -124,6 +125,25 @@ test "chords that stay in the old key get a warning" with scenarios {
       ["Key: A (from G)", "", "[G C D]", "A", "Row, [D/f#]row"],
       [warning(1, "[G C D]"), warning(2, "[D/f#]")],
     )
+  })
+}
+
+test "there's a warning for just the brackets that leave a chord's name behind" (
+  drawn: List<List<List<Token>>>,
+  ending: Ending,
+) with scenarios {
+  with_tool(() => {
+    var text = "", expected = ""
+    for at, groups in drawn {
+      line = brackets.line_of(groups)
+      text.add("{brackets.text_of(line)}\n")
+      for bracket in brackets.to_warn_of(line) { expected.add(warning(at + 1, bracket)) }
+    }
+
+    for options in ["--from G --to A", "--by 0", "--knows G"] {
+      run = run_command(options, input: reading.saved_with(text, [ending]))
+      expect (run.exit_code, run.stderr) == (0, expected)
+    }
   })
 }
 
