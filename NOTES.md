@@ -1,9 +1,7 @@
 # Notes
 
 ## Open questions
-- **Should a bracket that only looks like a chord get a warning?** `[G C]`, `[(G)]`, `[G ]`, `[D/f#]`,
-  `[D/F#*]`, `[Co]`, `[C(dim)]` and `[C7(9-)]` are words, so they stay in the old key, silently. A
-  warning would catch them, but would also go off for some labels.
+None.
 
 ## Rules that always hold
 1. Each chord starts above its own syllable, even after the line is wrapped.
@@ -16,7 +14,8 @@
 6. The shapes that I'm shown sound in the key that I asked for. The capo is never above the limit,
    and no fret within the limit leaves me fewer unfamiliar shapes.
 7. No line is wider than the page, unless a single chord or letter is.
-8. A song gives the same sheet, whichever of the five line endings it's saved with.
+8. A song gives the same sheet and warnings, whichever of the five line endings it's saved with.
+9. A warning never changes the sheet or the exit code.
 
 ## Other rules
 - A bracket holds one chord, with a capital root and bass.
@@ -31,6 +30,9 @@
 - A row of chords with no words gets an empty line below it if words with no chords come next.
 - Tabs stop at every eighth column of the words, and one in a chord's name is a space. Other control
   characters and direction marks are shown as �.
+- A warning shows a tab as one space, and any other control character or direction mark as �.
+- For a warning, a bracket's text is cut at all of Unicode's white space, which includes no-break spaces
+  and form feeds, and at the zero-width spaces U+200B and U+FEFF.
 - Chords stay as they were written unless there's a `--to`, a `--by` or a capo. `--by 0` respells them.
 - `--by` and the capo choose Db, F#, Ebm and G#m over C#, Gb, D#m and Abm, and a whole octave keeps
   the key's name. `--to` takes the key as given, but one such as A#, which needs double signs, becomes Bb.

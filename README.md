@@ -43,7 +43,20 @@ for a mistake in the options.
 
 A line ends with LF, CR LF, CR, U+2028 or U+2029, and a song may mix them.
 
+## Warnings
+With `--to`, `--by` or `--knows`, each bracket that isn't a chord but seems to hold one gets a line on
+standard error, after the sheet:
+
+    songsheet: line 2: [D/f#] isn't a chord, so it stays as written
+
+The bracket's text is cut at tabs, spaces and each of `,` `/` `(` `)` `|` `:` `-`, and there's a warning
+if any piece is a chord's name. So `[G C D]`, `[(G)]`, `[G ]`, `[C(dim)]` and `[Intro: G C]` warn, and
+`[Bridge]`, `[N.C.]` and `[D.C. al Coda]` don't. The sheet and the exit code stay the same, and a run
+that fails prints only its error.
+
 ## Limits
+- A warning is a guess. The label `[Part A]` gets one, while `[Co]` and `[am]` stay in the old key
+  without one.
 - The key is guessed from the chords, and a short loop can mislead the guess: Gmaj7 Cmaj7 is taken to
   be in C, so `--to` shifts it by the wrong amount. Check the heading, and give `--from` if it's wrong.
 - A shift can't turn a minor song into a major one, or back. For a minor song, `--to D` is refused:
@@ -82,6 +95,7 @@ finishes. `stet prove --list-claims` prints the claims.
 - **The capo** (arrange.stet, capo.stet). For the song in its new key, no allowed fret leaves fewer
   unfamiliar shapes than the chosen one, and no lower fret leaves as few. The heading names that
   fret and the keys, and lists just the shapes on the sheet that the player doesn't know, once each.
+  The highest allowed fret is `--max-capo`, or else 7 (main.stet).
 - **Syllables** (cell.stet). No letter or chord is lost or reordered, and each chord is paired with
   the letter that it was written before. It has none only at the end of a line, or if the next chord
   is on the same letter. No letter or name that's drawn has an ASCII control character.
@@ -91,6 +105,8 @@ finishes. `stet prove --list-claims` prints the claims.
   end it is between words if it can be.
 - **Drawing** (sheet.stet). Each chord and letter is printed after just enough padding to start in
   its column. The sheet has every row in order, with its chords directly above its words.
+- **Warnings** (main.stet, stray.stet). They're printed only after the whole sheet has been written,
+  and only by a run that goes on to exit with 0. None has an ASCII control character.
 
 ## What's only tested
 - Which names are chords or keys, and which tones a name stands for, and so which names are the same
@@ -105,12 +121,14 @@ finishes. `stet prove --list-claims` prints the claims.
 - Which characters are spaces, where tabs stop, what's shown for a letter or a name that has a
   control character, which gaps get hyphens, that a row is filled before it's wrapped and ends at the
   chosen place, and where a long word is cut.
-- All of main.stet: reading the options and the file, passing the song from each step to the next,
-  messages and exit codes.
+- Which brackets get a warning, and their line numbers.
+- The rest of main.stet: reading the options and the file, passing the song from each step to the
+  next, which options turn warnings on, messages and exit codes.
 - That the command doesn't crash or hang, on damaged input or on very long songs.
 
 Tests also read generated sheets back as a singer would (src/reading.tests). Their songs have several
 lines, tabs, accents, wide letters and hyphens, and go through the whole command with a shift and a capo.
 Others put chords' names together from their parts (src/notation.tests), and check their notes.
+Warnings are compared with a slow model's (src/brackets.tests), and songs are saved with each line ending.
 
 No rule rests on a check at run time. Indexes and sums that aren't proved safe are guarded there.

@@ -9,6 +9,7 @@ import ./key { Key }
 import ./layout { PageWidth }
 import ./sheet
 import ./song
+import ./stray
 
 // Prints a song with its [bracketed] chords above the words.
 data Options {
@@ -64,7 +65,17 @@ fn report_error(exit_code: u8, message: Str) -> u8 {
   io.report(exit_code, "songsheet: {system.unquoted_line(message)}")
 }
 
+fn warn_of_strays(song_text: Str) uses Log {
+  for found in stray.find_all(song_text) {
+    Log.line("songsheet: {system.unquoted_line(found.warning())}")
+  }
+}
+
 fn main() -> u8 {
+  // Warnings come only once the whole sheet is written, and never with an error.
+  claim before warn_of_strays(_) { io.write_stdout returned _ }
+  claim if result != 0 { warn_of_strays never called }
+
   options = cli.read<Options>("songsheet") catch e { return cli.report(e) }
   player = options.player() catch e {
     return report_error(2, "--knows: \"{e.name}\" isn't a chord")
@@ -81,5 +92,6 @@ fn main() -> u8 {
   }
 
   io.write_stdout(output) catch e { return report_error(1, "the sheet is incomplete: {e}") }
+  if request.shift is not none or request.player is not none { warn_of_strays(text) }
   0
 }

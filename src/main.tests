@@ -125,6 +125,53 @@ test "chords that stay in the old key get a warning" with scenarios {
       ["Key: A (from G)", "", "[G C D]", "A", "Row, [D/f#]row"],
       [warning(1, "[G C D]"), warning(2, "[D/f#]")],
     )
+    expect run_command("--by 2", input: "[Intro: G C]\n\n[(G)]Row, [G ]row, [C(dim)]row\n")
+      == warned(
+        ["[Intro: G C]", "", "[(G)]Row, [G ]row, [C(dim)]row"],
+        [
+          warning(1, "[Intro: G C]"),
+          warning(3, "[(G)]"),
+          warning(3, "[G ]"),
+          warning(3, "[C(dim)]"),
+        ],
+      )
+    input = "[G]Row\u{2028}[C]your\r\n\r[D]boat\u{2029}[G]home [G-C]\n"
+    expect run_command("--from G --by 2", input) == warned(
+      ["Key: A (from G)", "", "A", "Row", "D", "your", "", "E", "boat", "A", "home [G-C]"],
+      [warning(5, "[G-C]")],
+    )
+  })
+}
+
+test "labels get no warning" with scenarios {
+  with_tool(() => {
+    input = "[Bridge]\n[G]Row, [N.C.]row [Co]your [D]boat\n[D.C. al Coda]\n"
+    expect run_command("--from G --to A", input) == printed([
+      "Key: A (from G)",
+      "",
+      "[Bridge]",
+      "A                       E",
+      "Row, [N.C.]row [Co]your boat",
+      "[D.C. al Coda]",
+    ])
+  })
+}
+
+test "there's no warning without --to, --by or --knows, or with an error" with scenarios {
+  with_tool(() => {
+    input = "[G]la [G C]"
+    expect run_command("--from G --width 20", input) == printed(["G", "la [G C]"])
+    expect run_command("--knows em", input) == refused(2, "--knows: \"em\" isn't a chord")
+    expect run_command("--to Am", input) == run_command("grace.txt --to Am")
+  })
+}
+
+test "a warning has the whole bracket, and none of its control characters" with scenarios {
+  with_tool(() => {
+    expect run_command("--by 0", input: "[G\t\u{1b}\u{0}\u{7f}\u{9b}\u{202e}]").stderr
+      == warning(1, "[G {"\u{fffd}".repeat(5)}]")
+    long = "[G {"\"é\" ".repeat(2000)}]"
+    expect run_command("--by 0", input: long).stderr == warning(1, long)
   })
 }
 

@@ -30,6 +30,13 @@ if [ -c /dev/full ]; then
   echo "$line" | "$PROGRAM" > /dev/full 2> err || code=$?
   expect "$code" 1 "the exit code for a sheet that can't be written"
   grep -q 'the sheet is incomplete' err
+
+  code=0
+  echo '[G C]' | "$PROGRAM" --by 2 > /dev/full 2> err || code=$?
+  expect "$code $(grep -c . err)" "1 1" "the exit code and messages for a lost sheet with a warning"
+
+  echo '[G C]' | "$PROGRAM" --by 2 > out 2> /dev/full
+  expect "$(cat out)" '[G C]' "the sheet when its warning can't be written"
 fi
 
 # Many lines, and then the same words on one line.
@@ -48,3 +55,13 @@ expect "$(grep -o Am7 out | wc -l | tr -d ' ')" 200000 "the chords of a long wor
 # Brackets that never hold a chord.
 { repeat 200000 '['; repeat 200000 ']'; } | tr -d '\n' > brackets
 "$PROGRAM" brackets | tr -d '\n' | cmp - brackets
+"$PROGRAM" brackets --by 2 2>&1 | tr -d '\n' | cmp - brackets
+
+# Many warnings, from lines that end with CR, and then from one line.
+repeat 100000 '[G]la [G C] ' | tr '\n' '\r' > many_lines
+tr -d '\r' < many_lines > one_line
+warning="[G C] isn't a chord, so it stays as written"
+"$PROGRAM" many_lines --by 2 > out 2> err
+seq 100000 | sed "s/.*/songsheet: line &: $warning/" | cmp - err
+"$PROGRAM" one_line --by 2 > out 2> err
+repeat 100000 "songsheet: line 1: $warning" | cmp - err
