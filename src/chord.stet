@@ -58,7 +58,6 @@ pub proof fn name_reads_back(chord: Chord, name: Str) {
 
   after_root = name.bytes[chord.root.spelling().size..]
   prove not note.has_sign_first(after_root)
-  prove note.read_prefix(name) is some((root, rest)) and root == chord.root and rest == after_root
   if note.read_prefix(name) is some((_, rest)) {
     prove split_bass(rest).0 == chord.quality and split_bass(rest).1 == chord.bass
   }

@@ -142,7 +142,6 @@ pub fn parse_line(text: Str) -> Line {
     }
 
     spec end = done + before_close.size
-    prove every close in done..end { not closes_chord(text, close) }
 
     // A chord begins at the nearest bracket, so that "[Intro: [G]]" has one.
     if before_close.cut_last('[') is (words, some(name)) and chord.parse(name) is some(found) {

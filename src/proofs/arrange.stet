@@ -36,6 +36,7 @@ proof fn advice_fits_written_song(
     capo.to_learn(sounds, player.known, other).size
       == capo.to_learn(chords_in(written.lines), player.known, other - shift).size
   } by {
+    // Shifting the song up leaves as much to learn as moving the capo down by the same amount.
     capo.moving_keeps_count(sounds, chords_in(written.lines), shift, player.known, other)
   }
 }

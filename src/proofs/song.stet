@@ -21,10 +21,7 @@ proof fn replace_skips(text: [u8], end: Int, ending: [u8]) {
   decreases end
   claim text.replace(ending, "\n") == text[..end] + text[end..].replace(ending, "\n")
 
-  if end > 0 {
-    replace_skips(text, end - 1, ending)
-    replace_step(text[end - 1..], ending)
-  }
+  if end > 0 { replace_skips(text, end - 1, ending) }
 }
 
 spec fn lf_for(ending: [u8], head: [u8]) -> [u8] {
@@ -47,9 +44,6 @@ proof fn replace_splits(head: [u8], tail: [u8], ending: [u8]) {
   } else {
     replace_skips(head + tail, head.size, ending)
   }
-
-  if tail.size > 0 { replace_step(tail, ending) }
-  if tail.size > 1 { replace_step(tail[1..], ending) }
 }
 
 // Follows the text's first ending, or else its first byte, through each of the four replacements.
