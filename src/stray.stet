@@ -22,7 +22,9 @@ fn is_separator(c: Char) -> Bool {
 }
 
 fn is_stray(bracketed: Str) -> Bool {
-  chord.parse(bracketed) is none
+  // Most brackets are in one piece, so this first test saves reading their names again.
+  bracketed.chars.any(is_separator)
+    and chord.parse(bracketed) is none
     and unicode.split_where(bracketed, is_separator).any(piece => chord.parse(piece) is not none)
 }
 
