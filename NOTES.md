@@ -1,21 +1,26 @@
 # Notes
 
 ## Open questions
-None.
+- With `--easy`, does a third that's only in the bass count as the chord's third? For now it doesn't,
+  as the other rules leave the bass aside. So Asus2/C# goes by the key as Asus2 does, and in C major
+  its stand-in is Am, though its bass suggests A.
 
 ## Rules that always hold
 1. Each chord starts above its own syllable, even after the line is wrapped.
 2. A chord never touches the next chord.
 3. None of my words or chords is lost or reordered, and a bracketed word that isn't a chord stays as
-   I wrote it.
+   I wrote it. With `--easy`, a stand-in takes its chord's place, even if that repeats a chord.
 4. Every root and bass note moves by the same number of semitones, and the rest of the chord's name
-   stays the same.
+   stays the same. The one exception is a stand-in, which may drop the bass and has its own name.
 5. Shifted chords are spelled to suit the new key, and never with a double sharp or flat.
 6. The shapes that I'm shown sound in the key that I asked for. The capo is never above the limit,
-   and no fret within the limit leaves me fewer unfamiliar shapes.
+   and no fret within the limit leaves me fewer unfamiliar shapes. With `--easy`, they're counted
+   once the stand-ins are in, and no fret leaves as few with fewer shapes replaced.
 7. No line is wider than the page, unless a single chord or letter is.
 8. A song gives the same sheet and warnings, whichever of the five line endings it's saved with.
 9. A warning never changes the sheet or the exit code.
+10. A stand-in is a shape that I know, on its chord's root, and adds no note except a third to a chord
+    that had none. A chord that I know is never replaced, and nor is any chord without `--easy`.
 
 ## Other rules
 - A bracket holds one chord, with a capital root and bass.
@@ -47,4 +52,8 @@ None.
   C13 without its ninth. C2 and C4 are suspended, but Cm2 and Cm4 keep their third.
 - The heading names each unfamiliar shape by its first chord, printed as a shifted one would be. So a
   sheet that isn't shifted may have A♯ or F#b5 where its heading has A# or F#(b5).
+- A stand-in has the first name that `--knows` gives its shape, printed as a shifted one would be, so
+  F#b5 is shown as F#(b5). A bass on the root counts as none, so G/G may stand in wherever G may.
+- Where chords stay as written, each stand-in follows its own chord, so A#7 and Bb7 become A# and Bb.
+  The heading has the first.
 - There's a heading only with `--to`, `--by` or `--knows`, and a song with no chords needs `--from` too.
