@@ -21,8 +21,8 @@ fn Played.name(self) -> Text {
   }
 }
 
-fn shapes(chords: [Played]) -> List<capo.Shape> {
-  chord.parse_list(chords.map(played => played.name()).join(" ")).map(capo.shape_of)
+fn shapes(chords: [Played]) -> List<chord.Shape> {
+  chord.parse_list(chords.map(played => played.name()).join(" ")).map(chord.shape_of)
 }
 
 fn to_learn(chords: [Played], known: [Played], semitones: Int) -> List<Played> {
@@ -56,9 +56,9 @@ test "the advice matches a search of every fret" (
   advice = arranged.capo else panic("there's a player")
 
   expect advice.fret == fret
-  expect advice.unfamiliar.map(capo.shape_of)
+  expect advice.unfamiliar.map(chord.shape_of)
     == shapes(to_learn(chords, known, Int(semitones) - fret))
   shown = arranged.song.lines.flat_map(line => line.changes.map(change => change.name)).join(" ")
-  expect chord.parse_list(shown).map(capo.shape_of)
+  expect chord.parse_list(shown).map(chord.shape_of)
     == shapes(chords.map(played => played.up(Int(semitones) - fret)))
 }

@@ -1,7 +1,6 @@
 // Chooses where to put the capo.
-import ./chord { Chord }
-import ./note { Pitch }
-import ./quality { Tones }
+import ./chord { Chord, Shape, shape_of }
+import ./note
 import ./transpose
 
 part proofs/capo
@@ -14,16 +13,6 @@ pub const default_max_fret = 7
 
 // Fret 0 is no capo.
 pub type Fret = Int where 0 <= it <= last_fret, "has to be from 0 to 11"
-
-// A chord apart from its spelling, so that A#m7 and Bbmin7 are one shape.
-pub data Shape { root: Pitch, tones: Tones, bass: Pitch }
-
-pub fn shape_of(chord: Chord) -> Shape {
-  claim result.root == chord.root.pitch() and result.tones == chord.tones
-  claim result.bass == if chord.bass is some(bass) { bass.pitch() } else { result.root }
-
-  Shape { root: chord.root.pitch(), tones: chord.tones, bass: (chord.bass else chord.root).pitch() }
-}
 
 pub data Player { known: List<Shape>, max_fret: Fret }
 

@@ -1,10 +1,20 @@
 // Chord names, such as G, F#m7 and D/F#.
-import ./note { Note }
+import ./note { Note, Pitch }
 import ./quality { Tones, Triad }
 
 pub data Chord { root: Note, quality: Text, tones: Tones, bass: Note? }
 
 pub fn Chord.triad(self) -> Triad { quality.triad_of(@tones) }
+
+// A chord apart from its spelling, so that A#m7 and Bbmin7 are one shape.
+pub data Shape { root: Pitch, tones: Tones, bass: Pitch }
+
+pub fn shape_of(chord: Chord) -> Shape {
+  claim result.root == chord.root.pitch() and result.tones == chord.tones
+  claim result.bass == if chord.bass is some(bass) { bass.pitch() } else { result.root }
+
+  Shape { root: chord.root.pitch(), tones: chord.tones, bass: (chord.bass else chord.root).pitch() }
+}
 
 // Not every slash comes before a bass note: C6/9 has none.
 fn split_bass(text: Str) -> (Str, Note?) {

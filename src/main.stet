@@ -44,7 +44,7 @@ fn Options.player(self) -> Player? {
   claim if succeeds and result is some(player) { player.max_fret == (@max_capo else 7) }
 
   if @knows.is_empty() { return none }
-  known = @knows.flat_map(names => chord.parse_list(names)).map(capo.shape_of)
+  known = @knows.flat_map(names => chord.parse_list(names)).map(chord.shape_of)
   Player { known, max_fret: @max_capo else capo.default_max_fret }
 }
 
