@@ -1,0 +1,105 @@
+// Finds a shape that the player knows, to play in place of one that they don't.
+import ./chord { Shape }
+import ./key { Key }
+import ./note
+import ./quality { Tones }
+
+spec fn may_stand_in(other: Shape, shape: Shape) -> Bool {
+  other.root == shape.root
+    and (other.bass == shape.bass or other.bass == other.root)
+    and quality.triad_of(other.tones) == quality.triad_of(shape.tones)
+    and every tone in 0..12 { shape.tones[tone] or not other.tones[tone] }
+}
+
+// Whether `other` is the plain major or minor chord that a chord with no third gets as a last try.
+spec fn is_last_resort(other: Shape, shape: Shape, key: Key) -> Bool {
+  step = (shape.root - key.tonic().pitch()).floor_mod(12)
+  third_is_in_scale = match key.mode {
+    :major => (step + 4) % 12 is 0 | 2 | 4 | 5 | 7 | 9 | 11
+    :minor => (step + 4) % 12 is 0 | 2 | 3 | 5 | 7 | 8 | 10
+  }
+
+  third = if third_is_in_scale or step == 7 { 4 } else { 3 }
+  shape.tones[7]
+    and not (shape.tones[3] or shape.tones[4])
+    and other.root == shape.root
+    and other.bass == shape.root
+    and every tone in 0..12 {
+      other.tones[tone] == (tone == 0 or tone == third or tone == 7)
+    }
+}
+
+pub spec fn is_replaced(shape: Shape, known: [Shape], key: Key) -> Bool {
+  not known.has(shape) and any other in known {
+    may_stand_in(other, shape) or is_last_resort(other, shape, key)
+  }
+}
+
+// Whether `other` is on the same root, and sounds nothing new but a third where there was none.
+pub spec fn is_safe_for(other: Shape, shape: Shape) -> Bool {
+  other.root == shape.root
+    and (other.bass == shape.bass or other.bass == shape.root)
+    and every tone in 1..12 {
+      if other.tones[tone] and not shape.tones[tone] {
+        tone is 3 | 4 and not (shape.tones[3] or shape.tones[4])
+      }
+    }
+}
+
+fn is_simpler(other: Shape, shape: Shape) -> Bool {
+  claim result == may_stand_in(other, shape)
+
+  if other.root != shape.root { return false }
+  if other.bass != shape.bass and other.bass != other.root { return false }
+  for tone, is_played in other.tones {
+    if is_played and not shape.tones[tone] { return false }
+  }
+
+  quality.triad_of(other.tones) == quality.triad_of(shape.tones)
+}
+
+fn note_count(shape: Shape) -> Int { shape.tones.count(is_played => is_played) }
+
+// Returns the major or minor chord that the key suggests for one with a plain fifth and no third.
+fn with_third(shape: Shape, key: Key) -> Shape? {
+  claim every other: Shape { (result == other) == is_last_resort(other, shape, key) }
+
+  if quality.triad_of(shape.tones) is not :thirdless or not shape.tones[7] { return none }
+  is_major = key.scale_note(note.raise(shape.root, 4)) is not none
+    or shape.root == note.raise(key.tonic().pitch(), 7)
+  var tones: Tones = [false; 12]
+  tones[0] = true
+  tones[if is_major { 4 } else { 3 }] = true
+  tones[7] = true
+  Shape { root: shape.root, tones, bass: shape.root }
+}
+
+// Returns the stand-in's position in `known`, or none if the shape is known or has no stand-in.
+// `key` is the key that's played.
+pub fn find(shape: Shape, known: [Shape], key: Key) -> Int? {
+  claim (result is not none) == is_replaced(shape, known, key)
+  claim if result is some(at) { 0 <= at < known.size and is_safe_for(known[at], shape) }
+  claim if result is some(at) {
+    if known.any(other => may_stand_in(other, shape)) {
+      may_stand_in(known[at], shape)
+    } else {
+      is_last_resort(known[at], shape, key)
+    }
+  }
+
+  // The most notes win, then the bass, and then the order of the list.
+  claim if result is some(at) {
+    every other_at, other in known {
+      if may_stand_in(other, shape) {
+        (note_count(known[at]), known[at].bass == shape.bass, -at)
+          >= (note_count(other), other.bass == shape.bass, -other_at)
+      }
+    }
+  }
+
+  if known.has(shape) { return none }
+  fullest = known
+    .filter(other => is_simpler(other, shape))
+    .min_by(other => (-note_count(other), other.bass != shape.bass))
+  known.find(try (fullest else with_third(shape, key)))
+}
