@@ -1,6 +1,7 @@
 // Puts a whole song in the key that its leader asked for, and in the shapes that suit its player.
 import ./capo { Fret, Player }
 import ./chord { Chord }
+import ./easy { Swap }
 import ./guess
 import ./key { Key }
 import ./song { Change, Line, Song, chords_in }
@@ -12,8 +13,9 @@ pub type Shift = to_key(Key) | by_semitones(Int)
 
 pub data Request { from: Key? = none, shift: Shift? = none, player: Player? = none }
 
-// `key` is the key of the shapes, as they'd sound without the capo.
-pub data Capo { fret: Fret, key: Key, unfamiliar: List<Chord> }
+// `key` is the key of the shapes, as they'd sound without the capo. `swaps` is none unless the
+// player wants stand-ins.
+pub data Capo { fret: Fret, key: Key, unfamiliar: List<Chord>, swaps: List<Swap>? = none }
 
 // `key` is the key that's heard. With a capo, the song's chords are the shapes to play.
 pub data Arrangement { song: Song, old_key: Key, key: Key, capo: Capo? = none }
@@ -52,7 +54,7 @@ fn shift_change(change: Change, semitones: Int, new_key: Key) -> Change {
   claim result.at == change.at and transpose.has_moved(result.chord, change.chord, semitones)
   claim transpose.is_spelled_for(result.chord, new_key) and result.name == result.chord.spelling()
 
-  change.moved_to(transpose.shift(change.chord, semitones, new_key))
+  change.with_chord(transpose.shift(change.chord, semitones, new_key))
 }
 
 fn shift_line(line: Line, semitones: Int, new_key: Key) -> Line {
@@ -106,6 +108,24 @@ fn with_capo(take sounding: Arrangement, player: Player) -> Arrangement {
     old_key: sounding.old_key,
     key: sounding.key,
     capo: Capo { fret, key, unfamiliar },
+  }
+}
+
+fn with_stand_ins(arranged: Arrangement, player: Player, is_shifted: Bool) -> Arrangement {
+  advice = arranged.capo else panic("the capo is placed first")
+  is_respelled = is_shifted or advice.fret > 0
+  song = easy.ease(arranged.song, player, advice.key, is_respelled)
+  swaps = easy.swaps(advice.unfamiliar, player, advice.key, is_respelled)
+  Arrangement {
+    song,
+    old_key: arranged.old_key,
+    key: arranged.key,
+    capo: Capo {
+      fret: advice.fret,
+      key: advice.key,
+      unfamiliar: player.unfamiliar(song.chords()),
+      swaps,
+    },
   }
 }
 
@@ -194,12 +214,13 @@ pub fn arrange(song: Song, request: Request) -> Arrangement? {
     advice_fits_written_song(song, heard, arranged.song, player, semitones, fret)
   }
 
-  arranged
+  if not player.wants_stand_ins { return arranged }
+  with_stand_ins(arranged, player, is_shifted: request.shift is not none)
 }
 
 // The lines that go above the song. They name the old key, so that a wrong guess is noticed.
 pub fn Arrangement.heading(self) -> List<Text> {
-  claim result.size == if @capo is none { 1 } else { 3 }
+  claim result.size == if @capo is none { 1 } else if @capo?.swaps is none { 3 } else { 4 }
   claim if @key == @old_key {
     result[0] == "Key: {@key}"
   } else {
@@ -222,12 +243,28 @@ pub fn Arrangement.heading(self) -> List<Text> {
     }
   }
 
+  claim if @capo?.swaps is some(swaps) {
+    if swaps.is_empty() {
+      result[3] == "Easier shapes: none"
+    } else {
+      result[3] == "Easier shapes: " + swaps.map(swap => swap.text()).join(", ")
+    }
+  }
+
   key_line = if @key == @old_key { "Key: {@key}" } else { "Key: {@key} (from {@old_key})" }
   advice = @capo else return [key_line]
-  names = advice.unfamiliar.map(found => "{found}").join(", ")
-  [
+  var lines: List<Text> = [
     key_line,
     if advice.fret == 0 { "Capo: none" } else { "Capo: fret {advice.fret} (play in {advice.key})" },
-    "Unfamiliar shapes: {if names.is_empty() { "none" } else { names }}",
+    "Unfamiliar shapes: {listed_or_none(advice.unfamiliar.map(found => "{found}"))}",
   ]
+  if advice.swaps is some(swaps) {
+    lines.push("Easier shapes: {listed_or_none(swaps.map(swap => "{swap}"))}")
+  }
+
+  lines
+}
+
+fn listed_or_none(items: [Text]) -> Text {
+  if items.is_empty() { "none" } else { items.join(", ") }
 }

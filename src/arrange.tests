@@ -21,9 +21,11 @@ fn Played.name(self) -> Text {
   }
 }
 
-fn shapes(chords: [Played]) -> List<chord.Shape> {
-  chord.parse_list(chords.map(played => played.name()).join(" ")).map(chord.shape_of)
+fn parsed(chords: [Played]) -> List<Chord> {
+  chord.parse_list(chords.map(played => played.name()).join(" "))
 }
+
+fn shapes(chords: [Played]) -> List<chord.Shape> { parsed(chords).map(chord.shape_of) }
 
 fn to_learn(chords: [Played], known: [Played], semitones: Int) -> List<Played> {
   var unknown = List<Played>()
@@ -47,10 +49,7 @@ test "the advice matches a search of every fret" (
     else panic("the least is one of them")
 
   written = song.parse(chords.map(played => "[{played.name()}]la").join("\n"))
-  request = Request {
-    shift: :by_semitones(semitones),
-    player: Player { known: shapes(known), max_fret },
-  }
+  request = Request { shift: :by_semitones(semitones), player: Player(parsed(known), max_fret) }
 
   arranged = arrange(written, request) else panic("the song has a chord")
   advice = arranged.capo else panic("there's a player")

@@ -14,7 +14,25 @@ pub const default_max_fret = 7
 // Fret 0 is no capo.
 pub type Fret = Int where 0 <= it <= last_fret, "has to be from 0 to 11"
 
-pub data Player { known: List<Shape>, max_fret: Fret }
+// `listed` has the chords that the player knows, as they named them, and `known` has their shapes.
+pub type Player {
+  pub readonly listed: List<Chord>,
+  pub readonly known: List<Shape>,
+  pub readonly max_fret: Fret,
+  pub readonly wants_stand_ins: Bool,
+}
+  claim @known == @listed.map(shape_of)
+  claim every chord in @listed { chord.is_readable() }
+
+pub fn Player.new(
+  take listed: List<Chord>,
+  max_fret: Fret,
+  wants_stand_ins: Bool = false,
+) -> Player {
+  proved require every chord in listed { chord.is_readable() }
+
+  Player { known: listed.map(shape_of), listed, max_fret, wants_stand_ins }
+}
 
 // Returns the shape that makes this sound when the capo is at `fret`.
 fn fingering(sound: Shape, fret: Fret) -> Shape {

@@ -1,6 +1,4 @@
-fn player(known: Str, max_fret: Fret = 11) -> Player {
-  Player { known: chord.parse_list(known).map(shape_of), max_fret }
-}
+fn player(known: Str, max_fret: Fret = 11) -> Player { Player(chord.parse_list(known), max_fret) }
 
 fn fret_for(names: Str, known: Str, max_fret: Fret = 11) -> Fret {
   best_fret(chord.parse_list(names), player(known, max_fret))

@@ -19,10 +19,13 @@ data Options {
   from_key: Key?,         // the key that it's written in (default: guessed from its chords)
   // choose a capo position for a player who knows these shapes, such as G,C,D,Em
   knows: List<Text>,
+  // swap unknown chords for simpler ones from --knows, such as G for G7/B
+  easy: Bool,
   max_capo: Fret?,        // put the capo no higher than this fret (default: 7)
   width: PageWidth = 80,  // wrap lines at this many columns
 }
   where to_key is none or semitones is none, "give --to or --by, and not both",
+    not easy or not knows.is_empty(), "--easy needs --knows",
     max_capo is none or not knows.is_empty(), "--max-capo needs --knows"
 
 Options is cli.Cli {
@@ -31,6 +34,7 @@ Options is cli.Cli {
   semitones as "-b --by SEMITONES",
   from_key as "-f --from KEY",
   knows as "-k --knows CHORDS",
+  easy as "-e --easy",
   max_capo as "--max-capo FRET",
   width as "-w --width COLUMNS"
 }
@@ -44,8 +48,8 @@ fn Options.player(self) -> Player? {
   claim if succeeds and result is some(player) { player.max_fret == (@max_capo else 7) }
 
   if @knows.is_empty() { return none }
-  known = @knows.flat_map(names => chord.parse_list(names)).map(chord.shape_of)
-  Player { known, max_fret: @max_capo else capo.default_max_fret }
+  listed = @knows.flat_map(names => chord.parse_list(names))
+  Player(listed, @max_capo else capo.default_max_fret, wants_stand_ins: @easy)
 }
 
 fn make_sheet(text: Str, request: Request, width: PageWidth) -> Text {

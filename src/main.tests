@@ -292,6 +292,128 @@ test "a mistake in the capo's options is refused" with scenarios {
   })
 }
 
+test "--easy replaces chords with stand-ins that the player knows" with scenarios {
+  with_tool(() => {
+    input = "A[G]mazing [G7/B]grace, how [Cmaj7]sweet the [G]sound, like [Dsus4]me[D]\n"
+    expect run_command("--knows G,C,D,Em,Am {each("--easy", "-e")}", input) == printed([
+      "Key: G",
+      "Capo: none",
+      "Unfamiliar shapes: none",
+      "Easier shapes: G for G7/B, C for Cmaj7, D for Dsus4",
+      "",
+      " G      G          C         G           D D",
+      "Amazing grace, how sweet the sound, like me",
+    ])
+    expect run_command("--help").stdout.contains("-e, --easy")
+  })
+}
+
+test "the fullest stand-in is shown, under the name that the player gave it" with scenarios {
+  with_tool(() => {
+    options = "--from G --knows G,G/B,G7,D,D/F#,Am,Amin7,Cadd9,C6,Em7 --easy --max-capo 0"
+    input = "[G9/B]One [D7/F#]two [Am9]three [C6/9]four [Em7]five\n"
+    expect run_command(options, input) == printed([
+      "Key: G",
+      "Capo: none",
+      "Unfamiliar shapes: none",
+      "Easier shapes: G7 for G9/B, D/F# for D7/F#, Amin7 for Am9, Cadd9 for C6/9",
+      "",
+      "G7  D/F# Amin7 Cadd9 Em7",
+      "One two  three four  five",
+    ])
+  })
+}
+
+test "a chord with no stand-in stays whole, and is unfamiliar" with scenarios {
+  with_tool(() => {
+    options = "--from Am --easy --max-capo 0"
+    thirdless = "[Asus2]One [Esus4]two [D5]three [G7sus4]four [Csus4]five\n"
+    expect run_command("{options} --knows A,Am,Em,E,D,Dm,G,Gsus4,Cm", input: thirdless) == printed([
+      "Key: Am",
+      "Capo: none",
+      "Unfamiliar shapes: Csus4",
+      "Easier shapes: Am for Asus2, E for Esus4, Dm for D5, Gsus4 for G7sus4",
+      "",
+      "Am  E   Dm    Gsus4 Csus4",
+      "One two three four  five",
+    ])
+    input = "[Bm7b5]One [E7#9]two [Caug]three [Am/G]four [Fmaj7]five [Amin/G]six\n"
+    expect run_command("{options} --knows Bm,Em,C,Am,Am7,G", input) == printed([
+      "Key: Am",
+      "Capo: none",
+      "Unfamiliar shapes: Bm7b5, E7#9, Caug, Fmaj7",
+      "Easier shapes: Am for Am/G",
+      "",
+      "Bm7b5 E7#9 Caug  Am   Fmaj7 Am",
+      "One   two  three four five  six",
+    ])
+  })
+}
+
+test "a stand-in is spelled as the sheet's other chords are" with scenarios {
+  with_tool(() => {
+    options = "--from F --knows A#/D,Gb/Bb,F#b5 --easy --max-capo 0"
+    input = "[A♯7/C𝄪]a [Bb7/D]b [F♯9/A♯]c [G♭7b5]d [C♯m]e"
+    expect run_command(options, input) == printed([
+      "Key: F",
+      "Capo: none",
+      "Unfamiliar shapes: C#m",
+      "Easier shapes: A#/C## for A#7/C##, F#/A# for F#9/A#, Gb(b5) for Gb7b5",
+      "",
+      "A#/C## Bb/D F#/A# Gb(b5) C♯m",
+      "a      b    c     d      e",
+    ])
+    expect run_command("{options} --by 0", input) == printed([
+      "Key: F",
+      "Capo: none",
+      "Unfamiliar shapes: C#m",
+      "Easier shapes: Bb/D for Bb7/D, Gb/Bb for Gb9/Bb, Gb(b5) for Gb7b5",
+      "",
+      "Bb/D Bb/D Gb/Bb Gb(b5) C#m",
+      "a    b    c     d      e",
+    ])
+
+    // The bass is the seventh of Bdim7, but not of Bdim.
+    expect run_command(
+      "--from C --by 0 --knows Bdim/Ab -e --max-capo 0",
+      input: "[Bdim7/G#]a",
+    ).stdout.contains("Easier shapes: Bdim/G# for Bdim7/Ab\n\nBdim/G#\n")
+  })
+}
+
+test "--easy changes neither the guess of the key nor the warnings" with scenarios {
+  with_tool(() => {
+    expect run_command("--knows G,C -e --max-capo 0", input: "[Gmaj7]a [Cmaj7]b [G7 C]") == warned(
+      [
+        "Key: C",
+        "Capo: none",
+        "Unfamiliar shapes: none",
+        "Easier shapes: G for Gmaj7, C for Cmaj7",
+        "",
+        "G C",
+        "a b [G7 C]",
+      ],
+      [warning(1, "[G7 C]")],
+    )
+    expect run_command("--knows G -e", input: "la") == printed(["la"])
+    expect run_command("--from G --knows G -e", input: "la") == printed([
+      "Key: G",
+      "Capo: none",
+      "Unfamiliar shapes: none",
+      "Easier shapes: none",
+      "",
+      "la",
+    ])
+  })
+}
+
+test "--easy is refused without --knows" with scenarios {
+  with_tool(() => {
+    expect run_command(each("--easy", "-e --max-capo 3"), input: "[G7]Row\n")
+      == refused(2, "--easy needs --knows (see --help)")
+  })
+}
+
 // A chord or a key as it's heard, worked out from its name without the program's help.
 data Sound { root: Int, suffix: Text, bass: Int }
 

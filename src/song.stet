@@ -9,16 +9,15 @@ pub type Change { pub readonly at: Size, pub readonly name: Text, pub readonly c
   claim if chord.parse(@name) returns named { named == @chord }
   claim @chord.is_readable()
 
-// Puts the same kind of chord on other notes, under its new name.
-pub fn Change.moved_to(self, take moved: Chord) -> Change {
-  proved require moved.quality == @chord.quality and moved.tones == @chord.tones
-  proved require (moved.bass is none) == (@chord.bass is none)
-  claim result.at == @at and identical(result.chord, old moved)
+// Puts another chord in this one's place, under its own name.
+pub fn Change.with_chord(self, take other: Chord) -> Change {
+  proved require other.is_readable()
+  claim result.at == @at and identical(result.chord, old other)
   claim result.name == result.chord.spelling()
 
-  name = "{moved}"
-  proof chord.name_reads_back(moved, name)
-  Change { at: @at, name, chord: moved }
+  name = "{other}"
+  proof chord.name_reads_back(other, name)
+  Change { at: @at, name, chord: other }
 }
 
 // The lyric has had its chords taken out. The changes are in the order that they're played.
