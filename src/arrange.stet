@@ -84,7 +84,7 @@ fn target_key(old_key: Key, shift: Shift) -> Key {
 fn with_capo(take sounding: Arrangement, player: Player) -> Arrangement {
   claim result.key == old sounding.key and result.old_key == old sounding.old_key
   claim result.capo is some(advice)
-    and advice.fret == capo.best_fret((old sounding).song.chords(), player)
+    and advice.fret == capo.best_fret((old sounding).song.chords(), result.key, player)
     and song_has_moved(result.song, (old sounding).song, -advice.fret)
   claim result.capo is some(advice)
     and advice.key == result.key.shifted(-advice.fret)
@@ -99,7 +99,7 @@ fn with_capo(take sounding: Arrangement, player: Player) -> Arrangement {
     and advice.unfamiliar == capo.to_learn(chords_in(result.song.lines), player.known, 0)
     and capo.lists_unknown(advice.unfamiliar, chords_in(result.song.lines), player.known)
 
-  fret = capo.best_fret(sounding.song.chords(), player)
+  fret = capo.best_fret(sounding.song.chords(), sounding.key, player)
   key = sounding.key.shifted(-fret)
   song = if fret == 0 { sounding.song } else { shift_song(sounding.song, sounding.key, key) }
   unfamiliar = player.unfamiliar(song.chords())

@@ -1,6 +1,8 @@
 // Chooses where to put the capo.
 import ./chord { Chord, Shape, shape_of }
+import ./key { Key }
 import ./note
+import ./stand_in
 import ./transpose
 
 part proofs/capo
@@ -95,6 +97,19 @@ fn count_unfamiliar(sounds: [Shape], known: [Shape], fret: Fret) -> Int {
   sounds.count(sound => not is_familiar(sound, known, fret))
 }
 
+// Counts the shapes that are left unfamiliar, and then those that are replaced. `key` is the key
+// that's heard.
+fn cost(sounds: [Shape], key: Key, player: Player, fret: Fret) -> (Int, Int) {
+  unknown = count_unfamiliar(sounds, player.known, fret)
+  if not player.wants_stand_ins { return (unknown, 0) }
+  played_in = key.shifted(-fret)
+  replaced = sounds.count(sound => {
+    stand_in.find(fingering(sound, fret), player.known, played_in) is not none
+  })
+
+  (unknown - replaced, replaced)
+}
+
 fn distinct_shapes(chords: [Chord]) -> List<Shape> {
   claim every chord in chords { result.has(shape_of(chord)) }
   claim every shape in result {
@@ -117,8 +132,8 @@ fn distinct_shapes(chords: [Chord]) -> List<Shape> {
   shapes.keys()
 }
 
-// Returns the lowest of the frets that leave the fewest shapes to learn.
-pub fn best_fret(chords: [Chord], player: Player) -> Fret {
+// Returns the lowest of the frets that cost least. The chords are in `key`, as they're to be heard.
+pub fn best_fret(chords: [Chord], key: Key, player: Player) -> Fret {
   claim is_best(result, chords, player, 0)
   claim every fret in 0..player.max_fret + 1 {
     chosen = left_to_learn(distinct_shapes(chords), player.known, result)
@@ -133,14 +148,14 @@ pub fn best_fret(chords: [Chord], player: Player) -> Fret {
     counts_agree(chords, player.known, fret)
   }
 
-  var best: Fret = 0, fewest = count_unfamiliar(sounds, player.known, 0)
+  var best: Fret = 0, least = cost(sounds, key, player, 0)
   for fret in 1..player.max_fret + 1 {
-    invariant best < fret and fewest == left_to_learn(sounds, player.known, best)
+    invariant best < fret and least == cost(sounds, key, player, best)
 
-    count = count_unfamiliar(sounds, player.known, fret)
-    if count < fewest {
+    here = cost(sounds, key, player, fret)
+    if here < least {
       best = fret
-      fewest = count
+      least = here
     }
   }
 

@@ -350,6 +350,41 @@ test "a chord with no stand-in stays whole, and is unfamiliar" with scenarios {
   })
 }
 
+test "the capo is chosen with the stand-ins in" with scenarios {
+  with_tool(() => {
+    options = "--from D --to Bb --knows G,C,D,Em,Am,A7 --easy --width 32"
+    input = "[Dmaj7]Row, [Bm7]row, [Gadd9]row your [A7]boat\n"
+    expect run_command(options, input) == printed([
+      "Key: Bb (from D)",
+      "Capo: fret 3 (play in G)",
+      "Unfamiliar shapes: none",
+      "Easier shapes: G for Gmaj7, Em",
+      "for Em7, C for Cadd9, D for D7",
+      "",
+      "G    Em   C        D",
+      "Row, row, row your boat",
+    ])
+  })
+}
+
+test "a fret at which nothing is replaced wins a tie" with scenarios {
+  with_tool(() => {
+    all_known = ["Unfamiliar shapes: none", "Easier shapes: none", ""]
+    expect run_command("--from G --knows G,C,D,A7 --easy", input: "[G]Row, [C]row your [D7]boat\n")
+      == printed(
+        ["Key: G", "Capo: fret 5 (play in D)"]
+          + all_known
+          + ["D    G        A7", "Row, row your boat"]
+      )
+    input = "[G]Row, [C]row your [D]boat\n"
+    expect run_command("--from G --to A --knows G,C,D --easy", input) == printed(
+      ["Key: A (from G)", "Capo: fret 2 (play in G)"]
+        + all_known
+        + ["G    C        D", "Row, row your boat"]
+    )
+  })
+}
+
 test "a stand-in is spelled as the sheet's other chords are" with scenarios {
   with_tool(() => {
     options = "--from F --knows A#/D,Gb/Bb,F#b5 --easy --max-capo 0"
