@@ -1,5 +1,6 @@
 // These tests run the real main on a simulated machine.
 import server/scenarios { CommandResult, run_command }
+import ./beginner { Grip, Scale }
 import ./brackets { Token }
 import ./reading { Ending, Piece }
 
@@ -519,5 +520,67 @@ test "the heading and the shapes on a sheet are right for its song and its playe
     // A narrow page may cut the heading anywhere.
     expect heading.words().list().join("") == expected.replace(" ", "")
     expect heading.lines().all(line => line.size <= width)
+  })
+}
+
+// With few roots, the shapes that are known often fit the song.
+fn on_few_roots(grips: [Grip], roots: [Int]) -> List<Grip> {
+  grips.map(grip => Grip { ..grip, root: roots[grip.root % roots.size] })
+}
+
+fn list_or_none(items: [Text]) -> Text {
+  if items.is_empty() { "none" } else { items.join(", ") }
+}
+
+test "with --easy, the capo, the heading and the chords match a slow model's" (
+  drawn_song: [Grip; 6],
+  drawn_known: List<[Grip; 4]>,
+  key: Scale,
+  semitones: i8,
+  max_fret: Fret,
+) with scenarios {
+  with_tool(() => {
+    written = on_few_roots(drawn_song, [0, 2, 7])
+    known = on_few_roots(drawn_known.flat_map(grips => copy grips[..]), [0, 2, 7, 9])
+      .map(grip => grip.up(semitones))
+    by_fret = List.filled_by(max_fret + 1, tried => {
+      moved = Int(semitones) - tried
+      beginner.advice_for(written.map(grip => grip.up(moved)), known, key.up(moved))
+    })
+
+    fret = by_fret.find_min_by(tried => (tried.unfamiliar.size, tried.swaps.size))
+      else panic("fret 0 is always tried")
+    advice = by_fret[fret]
+    played_in = key.up(Int(semitones) - fret).name()
+    swaps = advice.swaps.map(((stand_in, chord)) => "{stand_in.name()} for {chord.name()}")
+
+    names = known.map(grip => grip.name()).join(",")
+    run = run_command(
+      "-e -f {key.name()} -b {semitones} -k '{names}' --max-capo {max_fret} -w 200",
+      input: written.map(grip => "[{grip.name()}]la\n").join(""),
+    )
+    expect (run.exit_code, run.stderr) == (0, "")
+    expect beginner.with_sharps(run.stdout).lines()[1..].join("\n")
+      == [
+        if fret == 0 { "Capo: none" } else { "Capo: fret {fret} (play in {played_in})" },
+        "Unfamiliar shapes: {list_or_none(advice.unfamiliar.map(grip => grip.name()))}",
+        "Easier shapes: {list_or_none(swaps)}",
+        "",
+        advice.shown.map(grip => "{grip.name()}\nla").join("\n"),
+      ].join("\n")
+  })
+}
+
+test "the words are spaced and wrapped for the stand-ins" (
+  lines: List<List<Piece>>,
+  width: NarrowPage,
+) with scenarios {
+  with_tool(() => {
+    options = "-e -f G -k 'Gbdim,D#' --max-capo 0 -w {width}"
+    run = run_command(options, input: reading.song_text(lines))
+    (heading, some(body)) = run.stdout.cut_text("\n\n") else panic("there's no heading")
+    expect heading.lines().all(line => line.size <= width)
+    expect reading.expect_singable(body.lines(), lines, width)
+      == reading.chord_names(lines).map(name => name.replace("m7b5", "dim").replace("♭/B♭", "b"))
   })
 }

@@ -48,6 +48,14 @@ for song in many_lines one_line; do
   expect "$(awk 'length > 80' out)" "" "the overlong rows of $song"
 done
 
+# The same songs for a beginner, who has every G7 replaced.
+for song in many_lines one_line; do
+  "$PROGRAM" "$song" --by 3 --knows G,C,D --easy > out
+  expect "$(sed -n 4p out)" "Easier shapes: G for G7" "the stand-ins of $song"
+  sed 's/G7/G/g' "$song" | "$PROGRAM" | { head -n 5 out; cat; } > expected
+  cmp expected out
+done
+
 # One endless word, with a chord on each letter.
 repeat 200000 '[Am7]o' | tr -d '\n' | "$PROGRAM" > out
 expect "$(grep -o Am7 out | wc -l | tr -d ' ')" 200000 "the chords of a long word"
