@@ -523,9 +523,10 @@ test "the heading and the shapes on a sheet are right for its song and its playe
   })
 }
 
-// With few roots, the shapes that are known often fit the song.
-fn on_few_roots(grips: [Grip], roots: [Int]) -> List<Grip> {
-  grips.map(grip => Grip { ..grip, root: roots[grip.root % roots.size] })
+// Moves a drawn shape to where one of the song's roots is played at fret 0, 2, 5 or 7, so that it
+// often fits the song, and several frets compete.
+fn near_song(drawn: Grip, heard: [Grip]) -> Grip {
+  Grip { ..drawn, root: heard[drawn.root % 3].root }.up(-[0, 2, 5, 7][drawn.root / 3])
 }
 
 fn list_or_none(items: [Text]) -> Text {
@@ -534,15 +535,15 @@ fn list_or_none(items: [Text]) -> Text {
 
 test "with --easy, the capo, the heading and the chords match a slow model's" (
   drawn_song: [Grip; 6],
-  drawn_known: List<[Grip; 4]>,
+  drawn_known: List<[Grip; 8]>,
   key: Scale,
   semitones: i8,
   max_fret: Fret,
 ) with scenarios {
   with_tool(() => {
-    written = on_few_roots(drawn_song, [0, 2, 7])
-    known = on_few_roots(drawn_known.flat_map(grips => copy grips[..]), [0, 2, 7, 9])
-      .map(grip => grip.up(semitones))
+    heard = drawn_song.map(grip => Grip { ..grip, root: drawn_song[grip.root % 3].root })
+    written = heard.map(grip => grip.up(-Int(semitones)))
+    known = drawn_known.flat_map(grips => grips.map(grip => near_song(grip, heard)))
     by_fret = List.filled_by(max_fret + 1, tried => {
       moved = Int(semitones) - tried
       beginner.advice_for(written.map(grip => grip.up(moved)), known, key.up(moved))
