@@ -1,10 +1,11 @@
 // Puts a whole song in the key that its leader asked for, and in the shapes that suit its player.
 import ./capo { Fret, Player }
-import ./chord { Chord }
+import ./chord { Chord, shape_of }
 import ./easy { Swap }
 import ./guess
 import ./key { Key }
 import ./song { Change, Line, Song, chords_in }
+import ./stand_in
 import ./transpose
 
 part proofs/arrange
@@ -36,6 +37,52 @@ spec fn line_has_moved(moved: Line, line: Line, semitones: Int) -> Bool {
 spec fn song_has_moved(moved: Song, song: Song, semitones: Int) -> Bool {
   moved.lines.size == song.lines.size
     and every at, line in song.lines { line_has_moved(moved.lines[at], line, semitones) }
+}
+
+// Whether the chord has moved by `semitones`, or a safe shape that the player knows has taken its
+// place. That happens just when the moved chord has a stand-in, and so never if it's known.
+spec fn is_moved_or_eased(
+  shown: Chord,
+  chord: Chord,
+  semitones: Int,
+  player: Player,
+  key: Key,
+) -> Bool {
+  moved = capo.lowered(shape_of(chord), -semitones)
+  if stand_in.is_replaced(moved, player.known, key) {
+    not player.known.has(moved)
+      and player.known.has(shape_of(shown))
+      and stand_in.is_safe_for(shape_of(shown), moved)
+  } else {
+    transpose.has_moved(shown, chord, semitones)
+  }
+}
+
+spec fn line_is_moved_or_eased(
+  shown: Line,
+  line: Line,
+  semitones: Int,
+  player: Player,
+  key: Key,
+) -> Bool {
+  shown.lyric == line.lyric
+    and shown.changes.size == line.changes.size
+    and every at, change in line.changes {
+      shown.changes[at].at == change.at
+        and is_moved_or_eased(shown.changes[at].chord, change.chord, semitones, player, key)
+    }
+}
+
+spec fn song_is_moved_or_eased(
+  shown: Song,
+  song: Song,
+  semitones: Int,
+  player: Player,
+  key: Key,
+) -> Bool {
+  shown.lines.size == song.lines.size and every at, line in song.lines {
+    line_is_moved_or_eased(shown.lines[at], line, semitones, player, key)
+  }
 }
 
 spec fn line_is_spelled_for(line: Line, key: Key) -> Bool {
@@ -95,7 +142,8 @@ fn with_capo(take sounding: Arrangement, player: Player) -> Arrangement {
     }
 
   claim result.capo is some(advice)
-    and capo.is_best(advice.fret, chords_in(old sounding.song.lines), player, 0)
+    and capo.is_best(advice.fret, chords_in(old sounding.song.lines), result.key, player, 0)
+    and advice.swaps is none
     and advice.unfamiliar == capo.to_learn(chords_in(result.song.lines), player.known, 0)
     and capo.lists_unknown(advice.unfamiliar, chords_in(result.song.lines), player.known)
 
@@ -112,6 +160,17 @@ fn with_capo(take sounding: Arrangement, player: Player) -> Arrangement {
 }
 
 fn with_stand_ins(arranged: Arrangement, player: Player, is_shifted: Bool) -> Arrangement {
+  claim result.key == arranged.key and result.old_key == arranged.old_key
+  claim arranged.capo is some(before)
+    and result.capo is some(after)
+    and after.fret == before.fret
+    and after.key == before.key
+    and easy.is_eased(result.song, arranged.song, player, before.key, is_shifted or before.fret > 0)
+    and after.unfamiliar == capo.to_learn(chords_in(result.song.lines), player.known, 0)
+    and capo.lists_unknown(after.unfamiliar, chords_in(result.song.lines), player.known)
+    and after.swaps
+      == easy.swaps(before.unfamiliar, player, before.key, is_shifted or before.fret > 0)
+
   advice = arranged.capo else panic("the capo is placed first")
   is_respelled = is_shifted or advice.fret > 0
   song = easy.ease(arranged.song, player, advice.key, is_respelled)
@@ -134,7 +193,18 @@ pub fn arrange(song: Song, request: Request) -> Arrangement? {
   // What's played, raised by the capo, is the song moved from its old key to its new one.
   claim if succeeds and result is some(arranged) {
     fret = arranged.capo?.fret else 0
-    song_has_moved(arranged.song, song, distance(arranged.old_key, arranged.key) - fret)
+    semitones = distance(arranged.old_key, arranged.key) - fret
+    if request.player is some(player) and player.wants_stand_ins {
+      song_is_moved_or_eased(
+        arranged.song,
+        song,
+        semitones,
+        player,
+        arranged.capo?.key else arranged.key,
+      )
+    } else {
+      song_has_moved(arranged.song, song, semitones)
+    }
   }
 
   claim if succeeds and result is some(arranged) {
@@ -151,10 +221,14 @@ pub fn arrange(song: Song, request: Request) -> Arrangement? {
   }
 
   // The chords are spelled for the key that they're played in. With no shift and no capo, they're
-  // left as they were written.
+  // left as they were written, apart from any stand-ins.
   claim if succeeds and result is some(arranged) {
     if request.shift is none and (arranged.capo?.fret else 0) == 0 {
-      identical(arranged.song, song)
+      if request.player is some(player) and player.wants_stand_ins {
+        easy.is_eased(arranged.song, song, player, arranged.key, is_respelled: false)
+      } else {
+        identical(arranged.song, song)
+      }
     } else {
       song_is_spelled_for(arranged.song, arranged.capo?.key else arranged.key)
     }
@@ -170,14 +244,17 @@ pub fn arrange(song: Song, request: Request) -> Arrangement? {
   claim if succeeds and result is some(arranged) { arranged.key.mode == arranged.old_key.mode }
 
   // The capo is the best one for the song in its new key. The unfamiliar shapes are those on the
-  // sheet that the player doesn't know, and there are as many as were counted for that fret.
+  // sheet that the player doesn't know. They and the swaps are as many as were counted for that
+  // fret.
   claim if succeeds and result is some(arranged) and request.player is some(player) {
     written = chords_in(song.lines)
     shift = distance(arranged.old_key, arranged.key)
     arranged.capo is some(advice)
-      and capo.is_best(advice.fret, written, player, shift)
+      and capo.is_best(advice.fret, written, arranged.key, player, shift)
       and capo.lists_unknown(advice.unfamiliar, chords_in(arranged.song.lines), player.known)
-      and advice.unfamiliar.size == capo.to_learn(written, player.known, advice.fret - shift).size
+      and (advice.swaps is not none) == player.wants_stand_ins
+      and (advice.unfamiliar.size, advice.swaps?.size else 0)
+        == capo.burden(written, player, advice.key, advice.fret - shift)
   }
 
   // A request is never ignored, and only a key in the other mode is refused.
@@ -211,11 +288,28 @@ pub fn arrange(song: Song, request: Request) -> Arrangement? {
     semitones = distance(old_key, arranged.key)
     fret = arranged.capo?.fret else 0
     moves_add_up(song, heard, arranged.song, semitones, fret)
-    advice_fits_written_song(song, heard, arranged.song, player, semitones, fret)
+    advice_fits_written_song(song, heard, arranged.song, arranged.key, player, semitones, fret)
   }
 
   if not player.wants_stand_ins { return arranged }
-  with_stand_ins(arranged, player, is_shifted: request.shift is not none)
+  eased = with_stand_ins(arranged, player, is_shifted: request.shift is not none)
+  proof {
+    fret = arranged.capo?.fret else 0
+    key = arranged.capo?.key else arranged.key
+    is_respelled = request.shift is not none or fret > 0
+    easing_follows_move(
+      song,
+      arranged.song,
+      eased.song,
+      distance(old_key, arranged.key) - fret,
+      player,
+      key,
+      is_respelled,
+    )
+    easing_fits_counts(arranged.song, eased.song, player, key, is_respelled)
+  }
+
+  eased
 }
 
 // The lines that go above the song. They name the old key, so that a wrong guess is noticed.

@@ -38,6 +38,8 @@ pub fn Player.new(
 
 // Returns the shape that makes this sound when the capo is at `fret`.
 fn fingering(sound: Shape, fret: Fret) -> Shape {
+  claim result == lowered(sound, fret)
+
   Shape { ..sound, root: note.raise(sound.root, -fret), bass: note.raise(sound.bass, -fret) }
 }
 
@@ -54,6 +56,15 @@ spec fn left_to_learn(sounds: [Shape], known: [Shape], fret: Int) -> Int {
   sounds.count(sound => not can_play(sound, known, fret))
 }
 
+spec fn burden_of_shapes(sounds: [Shape], player: Player, key: Key, fret: Int) -> (Int, Int) {
+  opaque
+
+  unknown = left_to_learn(sounds, player.known, fret)
+  if not player.wants_stand_ins { return (unknown, 0) }
+  replaced = sounds.count(sound => stand_in.is_replaced(lowered(sound, fret), player.known, key))
+  (unknown - replaced, replaced)
+}
+
 // The first chord of each shape that the player would have to learn, if their shapes sounded
 // `semitones` higher.
 pub spec fn to_learn(chords: [Chord], known: [Shape], semitones: Int) -> [Chord] {
@@ -64,12 +75,37 @@ pub spec fn to_learn(chords: [Chord], known: [Shape], semitones: Int) -> [Chord]
   if is_new and not can_play(shape_of(last), known, semitones) { found + [last] } else { found }
 }
 
-// Whether no allowed fret leaves fewer shapes to learn, and no lower one as few, when the chords
-// are to sound `shift` semitones above how they're written.
-pub spec fn is_best(fret: Int, chords: [Chord], player: Player, shift: Int) -> Bool {
+pub spec fn lowered(shape: Shape, semitones: Int) -> Shape {
+  Shape {
+    root: (shape.root - semitones).floor_mod(12),
+    tones: shape.tones,
+    bass: (shape.bass - semitones).floor_mod(12),
+  }
+}
+
+// How many of those shapes have a stand-in, if the player wants them. `key` is the one that's
+// played.
+pub spec fn to_replace(chords: [Chord], player: Player, key: Key, semitones: Int) -> Int {
+  if not player.wants_stand_ins { return 0 }
+  to_learn(chords, player.known, semitones).count(chord => {
+    stand_in.is_replaced(lowered(shape_of(chord), semitones), player.known, key)
+  })
+}
+
+// How many shapes are left unfamiliar, and how many are replaced.
+pub spec fn burden(chords: [Chord], player: Player, key: Key, semitones: Int) -> (Int, Int) {
+  opaque
+
+  replaced = to_replace(chords, player, key, semitones)
+  (to_learn(chords, player.known, semitones).size - replaced, replaced)
+}
+
+// Whether no allowed fret is less of a burden, and no lower one as little, when the chords are to
+// sound in `key`, `shift` semitones above how they're written.
+pub spec fn is_best(fret: Fret, chords: [Chord], key: Key, player: Player, shift: Int) -> Bool {
   fret <= player.max_fret and every other_fret in 0..player.max_fret + 1 {
-    chosen = to_learn(chords, player.known, fret - shift).size
-    other = to_learn(chords, player.known, other_fret - shift).size
+    chosen = burden(chords, player, key.shifted(-fret), fret - shift)
+    other = burden(chords, player, key.shifted(-other_fret), other_fret - shift)
     chosen < other or (chosen == other and fret <= other_fret)
   }
 }
@@ -100,6 +136,8 @@ fn count_unfamiliar(sounds: [Shape], known: [Shape], fret: Fret) -> Int {
 // Counts the shapes that are left unfamiliar, and then those that are replaced. `key` is the key
 // that's heard.
 fn cost(sounds: [Shape], key: Key, player: Player, fret: Fret) -> (Int, Int) {
+  claim result == burden_of_shapes(sounds, player, key.shifted(-fret), fret)
+
   unknown = count_unfamiliar(sounds, player.known, fret)
   if not player.wants_stand_ins { return (unknown, 0) }
   played_in = key.shifted(-fret)
@@ -134,23 +172,28 @@ fn distinct_shapes(chords: [Chord]) -> List<Shape> {
 
 // Returns the lowest of the frets that cost least. The chords are in `key`, as they're to be heard.
 pub fn best_fret(chords: [Chord], key: Key, player: Player) -> Fret {
-  claim is_best(result, chords, player, 0)
+  claim is_best(result, chords, key, player, 0)
   claim every fret in 0..player.max_fret + 1 {
-    chosen = left_to_learn(distinct_shapes(chords), player.known, result)
-    other = left_to_learn(distinct_shapes(chords), player.known, fret)
+    chosen = burden_of_shapes(distinct_shapes(chords), player, key.shifted(-result), result)
+    other = burden_of_shapes(distinct_shapes(chords), player, key.shifted(-fret), fret)
     chosen < other or (chosen == other and result <= fret)
   }
 
   sounds = distinct_shapes(chords)
   prove every fret in 0..12 {
-    left_to_learn(sounds, player.known, fret) == to_learn(chords, player.known, fret).size
+    burden_of_shapes(sounds, player, key.shifted(-fret), fret)
+      == burden(chords, player, key.shifted(-fret), fret)
   } by {
-    counts_agree(chords, player.known, fret)
+    counts_agree(chords, player, key.shifted(-fret), fret)
   }
 
   var best: Fret = 0, least = cost(sounds, key, player, 0)
   for fret in 1..player.max_fret + 1 {
-    invariant best < fret and least == cost(sounds, key, player, best)
+    invariant best < fret and least == burden_of_shapes(sounds, player, key.shifted(-best), best)
+    invariant every lower in 0..fret {
+      other = burden_of_shapes(sounds, player, key.shifted(-lower), lower)
+      least < other or (least == other and best <= lower)
+    }
 
     here = cost(sounds, key, player, fret)
     if here < least {

@@ -77,6 +77,10 @@ pub data NotAChord { name: Text }
 
 // Reads names that are separated by spaces or commas, other than those inside "C7(b9, #11)".
 pub fn parse_list(names: Str) -> List<Chord> {
+  claim if succeeds {
+    every chord in result { chord.is_readable() }
+  }
+
   var chords = List<Chord>(), start = 0, depth = 0
   for at, byte in names.bytes {
     if byte == '(' { depth += 1 }

@@ -10,11 +10,86 @@ import ./transpose
 pub data Swap { chord: Chord, stand_in: Chord }
 
 pub Swap is Shown {
-  fn text(self) -> Text { "{@stand_in} for {@chord}" }
+  fn text(self) -> Text {
+    claim result == @stand_in.spelling() + " for ".bytes + @chord.spelling()
+
+    "{@stand_in} for {@chord}"
+  }
+}
+
+// Whether `shown` is the stand-in that the rules pick for the chord, and is named as they say.
+pub spec fn stands_in(
+  shown: Chord,
+  chord: Chord,
+  player: Player,
+  key: Key,
+  is_respelled: Bool,
+) -> Bool {
+  player.known.has(shape_of(shown))
+    and stand_in.is_safe_for(shape_of(shown), shape_of(chord))
+    and (any at, listed in player.listed {
+      stand_in.is_chosen(at, shape_of(chord), player.known, key)
+        and shape_of(shown) == shape_of(listed)
+        and shown.quality == listed.quality
+    })
+    and if is_respelled {
+      transpose.is_spelled_for(shown, key)
+    } else {
+      shown.root == chord.root
+        and (shown.bass is none or shown.bass == chord.bass or shown.bass == chord.root)
+    }
+}
+
+pub spec fn change_is_eased(
+  eased: Change,
+  change: Change,
+  player: Player,
+  key: Key,
+  is_respelled: Bool,
+) -> Bool {
+  if not stand_in.is_replaced(shape_of(change.chord), player.known, key) {
+    return identical(eased, change)
+  }
+
+  eased.at == change.at
+    and eased.name == eased.chord.spelling()
+    and stands_in(eased.chord, change.chord, player, key, is_respelled)
+}
+
+pub spec fn line_is_eased(
+  eased: Line,
+  line: Line,
+  player: Player,
+  key: Key,
+  is_respelled: Bool,
+) -> Bool {
+  eased.lyric == line.lyric
+    and eased.changes.size == line.changes.size
+    and every at, change in line.changes {
+      change_is_eased(eased.changes[at], change, player, key, is_respelled)
+    }
+}
+
+// Whether each chord that has a stand-in has given its place to it, and nothing else has changed.
+pub spec fn is_eased(
+  eased: Song,
+  song: Song,
+  player: Player,
+  key: Key,
+  is_respelled: Bool,
+) -> Bool {
+  eased.lines.size == song.lines.size and every at, line in song.lines {
+    line_is_eased(eased.lines[at], line, player, key, is_respelled)
+  }
 }
 
 // The root and bass are the chord's own, and the rest of the name is the player's.
 fn stand_in_for(chord: Chord, player: Player, key: Key, is_respelled: Bool) -> Chord? {
+  claim (result is not none) == stand_in.is_replaced(shape_of(chord), player.known, key)
+  claim if result is some(shown) {
+    shown.is_readable() and stands_in(shown, chord, player, key, is_respelled)
+  }
+
   listed = player.listed[try stand_in.find(shape_of(chord), player.known, key)]
   bass = listed.bass.map(low => {
     if chord.bass is some(own) and own.pitch() == low.pitch() { own } else { chord.root }
@@ -25,19 +100,31 @@ fn stand_in_for(chord: Chord, player: Player, key: Key, is_respelled: Bool) -> C
 }
 
 fn ease_change(change: Change, player: Player, key: Key, is_respelled: Bool) -> Change {
+  claim change_is_eased(result, change, player, key, is_respelled)
+
   change.with_chord(stand_in_for(change.chord, player, key, is_respelled) else return change)
 }
 
 fn ease_line(line: Line, player: Player, key: Key, is_respelled: Bool) -> Line {
+  claim line_is_eased(result, line, player, key, is_respelled)
+
   line.with_changes(line.changes.map(change => ease_change(change, player, key, is_respelled)))
 }
 
 pub fn ease(song: Song, player: Player, key: Key, is_respelled: Bool) -> Song {
+  claim is_eased(result, song, player, key, is_respelled)
+
   Song { lines: song.lines.map(line => ease_line(line, player, key, is_respelled)) }
 }
 
 // Returns those of the chords that have a stand-in, each with it.
 pub fn swaps(chords: [Chord], player: Player, key: Key, is_respelled: Bool) -> List<Swap> {
+  claim result.map(swap => swap.chord)
+    == chords.filter(chord => stand_in.is_replaced(shape_of(chord), player.known, key))
+  claim every swap in result {
+    stands_in(swap.stand_in, swap.chord, player, key, is_respelled)
+  }
+
   chords.filter_map(chord => {
     Swap { chord, stand_in: try stand_in_for(chord, player, key, is_respelled) }
   })

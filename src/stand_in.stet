@@ -30,8 +30,33 @@ spec fn is_last_resort(other: Shape, shape: Shape, key: Key) -> Bool {
 }
 
 pub spec fn is_replaced(shape: Shape, known: [Shape], key: Key) -> Bool {
+  opaque
+
+  claim if result { not known.has(shape) }
+
   not known.has(shape) and any other in known {
     may_stand_in(other, shape) or is_last_resort(other, shape, key)
+  }
+}
+
+// The most notes win, then the bass, and then the order of the list.
+spec fn rank(other: Shape, at: Int, shape: Shape) -> (Int, Bool, Int) {
+  (other.tones.count(is_played => is_played), other.bass == shape.bass, -at)
+}
+
+// Whether `known[at]` is the one that the rules pick.
+pub spec fn is_chosen(at: Int, shape: Shape, known: [Shape], key: Key) -> Bool {
+  opaque
+
+  claim if result { 0 <= at < known.size }
+
+  chosen = known.get(at) else return false
+  if not known.any(other => may_stand_in(other, shape)) {
+    return is_last_resort(chosen, shape, key) and not known[..at].has(chosen)
+  }
+
+  may_stand_in(chosen, shape) and every other_at, other in known {
+    if may_stand_in(other, shape) { rank(chosen, at, shape) >= rank(other, other_at, shape) }
   }
 }
 
@@ -78,23 +103,8 @@ fn with_third(shape: Shape, key: Key) -> Shape? {
 // `key` is the key that's played.
 pub fn find(shape: Shape, known: [Shape], key: Key) -> Int? {
   claim (result is not none) == is_replaced(shape, known, key)
-  claim if result is some(at) { 0 <= at < known.size and is_safe_for(known[at], shape) }
   claim if result is some(at) {
-    if known.any(other => may_stand_in(other, shape)) {
-      may_stand_in(known[at], shape)
-    } else {
-      is_last_resort(known[at], shape, key)
-    }
-  }
-
-  // The most notes win, then the bass, and then the order of the list.
-  claim if result is some(at) {
-    every other_at, other in known {
-      if may_stand_in(other, shape) {
-        (note_count(known[at]), known[at].bass == shape.bass, -at)
-          >= (note_count(other), other.bass == shape.bass, -other_at)
-      }
-    }
+    is_chosen(at, shape, known, key) and is_safe_for(known[at], shape)
   }
 
   if known.has(shape) { return none }

@@ -17,31 +17,96 @@ proof fn advice_fits_written_song(
   written: Song,
   heard: Song,
   played: Song,
+  key: Key,
   player: Player,
   shift: Int,
-  fret: Int,
+  fret: Fret,
 ) {
   require song_has_moved(heard, written, shift), song_has_moved(played, heard, -fret)
-  require capo.is_best(fret, chords_in(heard.lines), player, 0)
-  claim capo.is_best(fret, chords_in(written.lines), player, shift)
-  claim capo.to_learn(chords_in(played.lines), player.known, 0).size
-    == capo.to_learn(chords_in(written.lines), player.known, fret - shift).size
+  require capo.is_best(fret, chords_in(heard.lines), key, player, 0)
+  claim capo.is_best(fret, chords_in(written.lines), key, player, shift)
+  claim capo.burden(chords_in(played.lines), player, key.shifted(-fret), 0)
+    == capo.burden(chords_in(written.lines), player, key.shifted(-fret), fret - shift)
 
   sounds = chords_in(heard.lines)
   chords_move_with_lines(heard.lines, written.lines, shift)
-  capo.moving_keeps_count(chords_in(played.lines), sounds, -fret, player.known, 0)
+  chords_move_with_lines(played.lines, heard.lines, -fret)
+  capo.moving_keeps_count(chords_in(played.lines), sounds, -fret, player, key.shifted(-fret), 0)
 
   // Every fret's count is the same for the written song, so the same fret is best.
   prove every other in 0..12 {
-    capo.to_learn(sounds, player.known, other).size
-      == capo.to_learn(chords_in(written.lines), player.known, other - shift).size
+    capo.burden(sounds, player, key.shifted(-other), other)
+      == capo.burden(chords_in(written.lines), player, key.shifted(-other), other - shift)
   } by {
     // Shifting the song up leaves as much to learn as moving the capo down by the same amount.
-    capo.moving_keeps_count(sounds, chords_in(written.lines), shift, player.known, other)
+    capo.moving_keeps_count(
+      sounds,
+      chords_in(written.lines),
+      shift,
+      player,
+      key.shifted(-other),
+      other,
+    )
   }
 }
 
 proof fn moves_add_up(written: Song, heard: Song, played: Song, shift: Int, fret: Int) {
   require song_has_moved(heard, written, shift), song_has_moved(played, heard, -fret)
   claim song_has_moved(played, written, shift - fret)
+}
+
+proof fn easing_follows_move(
+  written: Song,
+  played: Song,
+  eased: Song,
+  semitones: Int,
+  player: Player,
+  key: Key,
+  is_respelled: Bool,
+) {
+  require song_has_moved(played, written, semitones)
+  require easy.is_eased(eased, played, player, key, is_respelled)
+  claim song_is_moved_or_eased(eased, written, semitones, player, key)
+  claim if is_respelled and song_is_spelled_for(played, key) { song_is_spelled_for(eased, key) }
+}
+
+proof fn chords_ease_with_lines(
+  eased: [Line],
+  lines: [Line],
+  player: Player,
+  key: Key,
+  is_respelled: Bool,
+) {
+  require eased.size == lines.size
+  require every at, line in lines {
+    easy.line_is_eased(eased[at], line, player, key, is_respelled)
+  }
+
+  claim capo.are_eased(chords_in(eased), chords_in(lines), player.known, key)
+
+  last = lines.size - 1
+  if last >= 0 {
+    chords_ease_with_lines(eased[..last], lines[..last], player, key, is_respelled)
+  }
+}
+
+// The capo's search counts the song before its stand-ins are in, and the heading counts it after.
+proof fn easing_fits_counts(
+  played: Song,
+  eased: Song,
+  player: Player,
+  key: Key,
+  is_respelled: Bool,
+) {
+  require player.wants_stand_ins, easy.is_eased(eased, played, player, key, is_respelled)
+  claim capo.burden(chords_in(played.lines), player, key, 0)
+    == (
+      capo.to_learn(chords_in(eased.lines), player.known, 0).size,
+      capo.to_learn(chords_in(played.lines), player.known, 0)
+        .filter(chord => stand_in.is_replaced(shape_of(chord), player.known, key)).size,
+    )
+
+  chords_ease_with_lines(eased.lines, played.lines, player, key, is_respelled)
+  capo.replacing_counts_swaps(chords_in(played.lines), player, key)
+  capo.easing_leaves_count(chords_in(eased.lines), chords_in(played.lines), player, key)
 }

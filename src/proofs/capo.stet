@@ -10,10 +10,15 @@ spec fn first_shapes(chords: [Chord]) -> [Shape] {
   if earlier.has(shape_of(last)) { earlier } else { earlier + [shape_of(last)] }
 }
 
-proof fn counts_agree(chords: [Chord], known: [Shape], fret: Int) {
-  claim left_to_learn(first_shapes(chords), known, fret) == to_learn(chords, known, fret).size
+proof fn counts_agree(chords: [Chord], player: Player, key: Key, fret: Int) {
+  claim burden_of_shapes(first_shapes(chords), player, key, fret)
+    == burden(chords, player, key, fret)
 
-  if chords.size > 0 { counts_agree(chords[..chords.size - 1], known, fret) }
+  if chords.last() is some(last) {
+    counts_agree(chords[..chords.size - 1], player, key, fret)
+    prove can_play(shape_of(last), player.known, fret)
+      == player.known.has(lowered(shape_of(last), fret))
+  }
 }
 
 proof fn to_learn_lists_unknown(chords: [Chord], known: [Shape]) {
@@ -25,25 +30,67 @@ proof fn to_learn_lists_unknown(chords: [Chord], known: [Shape]) {
   }
 }
 
-// Raising the chords and the capo together leaves as much to learn.
+// Raising the chords and the capo together leaves as much to learn, and as much to replace.
 pub proof fn moving_keeps_count(
   moved: [Chord],
   chords: [Chord],
   semitones: Int,
-  known: [Shape],
+  player: Player,
+  key: Key,
   fret: Int,
 ) {
   require transpose.have_moved(moved, chords, semitones)
-  claim to_learn(moved, known, fret).size == to_learn(chords, known, fret - semitones).size
+  claim burden(moved, player, key, fret) == burden(chords, player, key, fret - semitones)
 
+  known = player.known
   last = chords.size - 1
   if last >= 0 {
-    moving_keeps_count(moved[..last], chords[..last], semitones, known, fret)
+    moving_keeps_count(moved[..last], chords[..last], semitones, player, key, fret)
+    prove lowered(shape_of(moved[last]), fret) == lowered(shape_of(chords[last]), fret - semitones)
     prove can_play(shape_of(moved[last]), known, fret)
       == can_play(shape_of(chords[last]), known, fret - semitones)
     prove every at in 0..last {
       (shape_of(moved[at]) == shape_of(moved[last]))
         == (shape_of(chords[at]) == shape_of(chords[last]))
     }
+  }
+}
+
+// Whether a known shape has taken the place of each chord that has a stand-in, and of no other.
+pub spec fn are_eased(eased: [Chord], chords: [Chord], known: [Shape], key: Key) -> Bool {
+  eased.size == chords.size and every at, chord in chords {
+    if stand_in.is_replaced(shape_of(chord), known, key) {
+      known.has(shape_of(eased[at]))
+    } else {
+      shape_of(eased[at]) == shape_of(chord)
+    }
+  }
+}
+
+// Once the stand-ins are in, there's as much left to learn as was counted.
+pub proof fn easing_leaves_count(eased: [Chord], chords: [Chord], player: Player, key: Key) {
+  require player.wants_stand_ins, are_eased(eased, chords, player.known, key)
+  claim to_learn(eased, player.known, 0).size == burden(chords, player, key, 0).0
+
+  last = chords.size - 1
+  if last >= 0 {
+    easing_leaves_count(eased[..last], chords[..last], player, key)
+    prove lowered(shape_of(chords[last]), 0) == shape_of(chords[last])
+    prove can_play(shape_of(chords[last]), player.known, 0)
+      == player.known.has(shape_of(chords[last]))
+    prove can_play(shape_of(eased[last]), player.known, 0)
+      == player.known.has(shape_of(eased[last]))
+  }
+}
+
+pub proof fn replacing_counts_swaps(chords: [Chord], player: Player, key: Key) {
+  require player.wants_stand_ins
+  claim burden(chords, player, key, 0).1
+    == to_learn(chords, player.known, 0)
+      .filter(chord => stand_in.is_replaced(shape_of(chord), player.known, key)).size
+
+  if chords.last() is some(last) {
+    replacing_counts_swaps(chords[..chords.size - 1], player, key)
+    prove lowered(shape_of(last), 0) == shape_of(last)
   }
 }
