@@ -30,7 +30,6 @@ proof fn advice_fits_written_song(
 
   sounds = chords_in(heard.lines)
   chords_move_with_lines(heard.lines, written.lines, shift)
-  chords_move_with_lines(played.lines, heard.lines, -fret)
   capo.moving_keeps_count(chords_in(played.lines), sounds, -fret, player, key.shifted(-fret), 0)
 
   // Every fret's count is the same for the written song, so the same fret is best.

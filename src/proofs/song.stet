@@ -40,6 +40,7 @@ proof fn replace_splits(head: [u8], tail: [u8], ending: [u8]) {
   }
 
   if head == ending {
+    // The head is replaced in one step, where any other is skipped.
     replace_step(head + tail, ending)
   } else {
     replace_skips(head + tail, head.size, ending)
