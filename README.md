@@ -33,6 +33,7 @@ There's a longer song to try: `out/songsheet songs/amazing-grace.txt --by -2`.
 | `-b`, `--by SEMITONES` | Shifts it up, or down if the number is negative. |
 | `-f`, `--from KEY` | Gives the key that it's written in. Use it if the heading shows a wrong guess. |
 | `-k`, `--knows CHORDS` | Lists the shapes that the player knows, with commas or spaces between them. |
+| `-e`, `--easy` | Replaces chords with stand-ins that the player knows. It needs `--knows`. |
 | `--max-capo FRET` | Keeps the capo at or below a fret, from 0 to 11. The default is 7. |
 | `-w`, `--width COLUMNS` | Sets the page's width. The default is 80. |
 
@@ -42,6 +43,34 @@ isn't shifted. It exits with 1 if the song can't be read or the sheet can't be w
 for a mistake in the options.
 
 A line ends with LF, CR LF, CR, U+2028 or U+2029, and a song may mix them.
+
+## Easier shapes
+With `--easy`, a chord that the player doesn't know gives way to a stand-in from `--knows`:
+
+    $ echo '[G]Amazing [G7/B]grace, how [Cmaj7]sweet the [Dsus4]sound' | out/songsheet -k G,C,D -e
+    Key: G
+    Capo: none
+    Unfamiliar shapes: none
+    Easier shapes: G for G7/B, C for Cmaj7, D for Dsus4
+
+    G       G          C         D
+    Amazing grace, how sweet the sound
+
+These rules apply to each chord as it would be shown, after any shift and behind the capo:
+
+- A stand-in has the same root, and the same bass or none. It's the same kind of chord: major, minor,
+  diminished, augmented or without a third. Leaving both basses aside, it has no note that the chord
+  lacks. So Em can't stand in for E7#9, nor Am7 for Am/G.
+- Of several, the one with the most notes wins, not counting the bass. A tie goes to one that keeps the
+  bass, and then to the first in `--knows`.
+- If there's none, a chord with a plain fifth and no third, such as Dsus4 or A5, takes the plain major or
+  minor chord on its root, if the player knows it. That's the major one if its third is in the scale of
+  the key that's played (the natural one, in a minor key), or if the root is that key's fifth.
+- A chord with no stand-in stays whole, and is listed as unfamiliar.
+
+A stand-in's root and bass are spelled like the sheet's other chords, and the rest of its name is as in
+`--knows`. The capo goes where the fewest unfamiliar shapes are left once the stand-ins are in. A tie goes
+to the fret where the fewest shapes are replaced, and then to the lower.
 
 ## Warnings
 With `--to`, `--by` or `--knows`, each bracket that isn't a chord but seems to hold one gets a line on
@@ -61,7 +90,7 @@ that fails prints only its error.
   be in C, so `--to` shifts it by the wrong amount. Check the heading, and give `--from` if it's wrong.
 - A shift can't turn a minor song into a major one, or back. For a minor song, `--to D` is refused:
   write `--to Dm`.
-- Knowing D doesn't cover D7 or D/F#. List each shape in `--knows`.
+- Knowing D doesn't cover D7 or D/F#. List each shape in `--knows`, or give `--easy` to play D for them.
 - `[A]` is a chord even when it's alone on a line, so write such a label without brackets.
 - `Bbb5` is a power chord on B double flat, and `Ebb9` is on E double flat. For a flat fifth or ninth,
   write `Bb(b5)` or `Eb(b9)`.
@@ -81,9 +110,11 @@ finishes. `stet prove --list-claims` prints the claims.
   is one that songsheet reads as that same chord.
 - **Shifting** (arrange.stet). Every root and bass note moves by the same number of semitones, which
   takes the song from its old key to the one that was asked for, less the capo's fret. The words, the
-  chords' places in them and the kind of each chord don't change.
+  chords' places in them and the kind of each chord don't change. The one exception is a chord that
+  `--easy` replaces.
 - **Spelling** (arrange.stet, transpose.stet). With no shift and no capo, chords stay as they were
-  written. Otherwise the whole song is spelled for the key that it's played in:
+  written, and a stand-in takes its root and any bass from its chord. Otherwise the whole song, with its
+  stand-ins, is spelled for the key that it's played in:
   - No root or bass has a double sharp or flat, and no chord has two names for one pitch.
   - A root that's in the key's scale has the scale's spelling. Outside the scale, a white piano key
     has its plain name, and a black one has the sign that the same step has in C major: Db, Eb, F#,
@@ -92,9 +123,15 @@ finishes. `stet prove --list-claims` prints the claims.
     sign is enough. Any other has the scale's spelling if it's in the scale, or else its plain name
     if it's a white key. Failing those, a seventh is spelled as the seventh, as in Bdim7/Ab, again if
     one sign is enough.
+- **Stand-ins** (stand_in.stet, easy.stet, arrange.stet). With `--easy`, a chord is replaced just when the
+  rules above give it a stand-in, and by the one that they pick. That's a shape that the player knows, on
+  the chord's root, and it adds no note except a third to a chord that had none, leaving the bass aside.
+  A chord that the player knows is never replaced, and nor is any without `--easy`.
 - **The capo** (arrange.stet, capo.stet). For the song in its new key, no allowed fret leaves fewer
-  unfamiliar shapes than the chosen one, and no lower fret leaves as few. The heading names that
-  fret and the keys, and lists just the shapes on the sheet that the player doesn't know, once each.
+  unfamiliar shapes than the chosen one, and no lower fret leaves as few. With `--easy`, they're counted
+  once the stand-ins are in, and a tie goes first to the fret where the fewest are replaced. The heading
+  names that fret and the keys, and lists just the shapes on the sheet that the player doesn't know,
+  once each. With `--easy` it also lists each replaced shape once, with its stand-in.
   The highest allowed fret is `--max-capo`, or else 7 (main.stet).
 - **Syllables** (cell.stet). No letter or chord is lost or reordered, and each chord is paired with
   the letter that it was written before. It has none only at the end of a line, or if the next chord
@@ -129,6 +166,7 @@ finishes. `stet prove --list-claims` prints the claims.
 Tests also read generated sheets back as a singer would (src/reading.tests). Their songs have several
 lines, tabs, accents, wide letters and hyphens, and go through the whole command with a shift and a capo.
 Others put chords' names together from their parts (src/notation.tests), and check their notes.
-Warnings are compared with a slow model's (src/brackets.tests), and songs are saved with each line ending.
+Warnings and stand-ins are compared with slow models' (src/brackets.tests, src/beginner.tests), and songs
+are saved with each line ending.
 
 No rule rests on a check at run time. Indexes and sums that aren't proved safe are guarded there.
