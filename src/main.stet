@@ -46,6 +46,7 @@ fn Options.shift(self) -> Shift? {
 
 fn Options.player(self) -> Player? {
   claim if succeeds and result is some(player) { player.max_fret == (@max_capo else 7) }
+  claim if succeeds and result is some(player) { player.wants_stand_ins == @easy }
 
   if @knows.is_empty() { return none }
   listed = @knows.flat_map(names => chord.parse_list(names))
