@@ -149,7 +149,11 @@ fn with_capo(take sounding: Arrangement, player: Player) -> Arrangement {
 
   fret = capo.best_fret(sounding.song.chords(), sounding.key, player)
   key = sounding.key.shifted(-fret)
+  spec heard = sounding
   song = if fret == 0 { sounding.song } else { shift_song(sounding.song, sounding.key, key) }
+
+  // The two keys are a fret apart, give or take an octave.
+  proof octaves_dont_matter(song, heard.song, distance(heard.key, key), -fret)
   unfamiliar = player.unfamiliar(song.chords())
   Arrangement {
     song,

@@ -109,3 +109,8 @@ proof fn easing_fits_counts(
   capo.replacing_counts_swaps(chords_in(played.lines), player, key)
   capo.easing_leaves_count(chords_in(eased.lines), chords_in(played.lines), player, key)
 }
+
+proof fn octaves_dont_matter(moved: Song, song: Song, semitones: Int, other: Int) {
+  require song_has_moved(moved, song, semitones), (semitones - other).floor_mod(12) == 0
+  claim song_has_moved(moved, song, other)
+}

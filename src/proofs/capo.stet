@@ -52,8 +52,23 @@ pub proof fn moving_keeps_count(
     prove every at in 0..last {
       (shape_of(moved[at]) == shape_of(moved[last]))
         == (shape_of(chords[at]) == shape_of(chords[last]))
+    } by {
+      // This keeps the search short.
+      moving_keeps_likeness(moved[at], chords[at], moved[last], chords[last], semitones)
     }
   }
+}
+
+proof fn moving_keeps_likeness(
+  moved: Chord,
+  chord: Chord,
+  moved_other: Chord,
+  other: Chord,
+  semitones: Int,
+) {
+  require transpose.has_moved(moved, chord, semitones),
+    transpose.has_moved(moved_other, other, semitones)
+  claim (shape_of(moved) == shape_of(moved_other)) == (shape_of(chord) == shape_of(other))
 }
 
 // Whether a known shape has taken the place of each chord that has a stand-in, and of no other.
