@@ -1,9 +1,10 @@
 # Notes
 
 ## Open questions
-- With `--easy`, does a third that's only in the bass count as the chord's third? For now it doesn't,
-  as the other rules leave the bass aside. So Asus2/C# goes by the key as Asus2 does, and in C major
-  its stand-in is Am, though its bass suggests A.
+- What should `--mark` do with a name that has a footnote star of its own, such as `[G*]`? A known chord
+  should have no star (rule 11), but a chord's name never changes (rule 4). For now rule 4 wins: a known
+  G* is still shown as `G*`, which looks marked, and an unfamiliar one as `G**`. A name in `--knows` or in
+  the heading keeps its own star too.
 
 ## Rules that always hold
 1. Each chord starts above its own syllable, even after the line is wrapped.
@@ -20,7 +21,11 @@
 8. A song gives the same sheet and warnings, whichever of the five line endings it's saved with.
 9. A warning never changes the sheet or the exit code.
 10. A stand-in is a shape that I know, on its chord's root, and adds no note except a third to a chord
-    that had none. A chord that I know is never replaced, and nor is any chord without `--easy`.
+    that had none. If that chord's bass is a major or minor third, the other third is never added.
+    A chord that I know is never replaced, and nor is any chord without `--easy`.
+11. With `--mark`, a star is added to a chord on the sheet just when its shape is listed as unfamiliar,
+    and to each name in that list. Nothing else gets one, and nothing does without `--mark`.
+12. The key, the capo, the stand-ins and the warnings are the same with or without `--mark`.
 
 ## Other rules
 - A bracket holds one chord, with a capital root and bass.
@@ -56,4 +61,7 @@
   F#b5 is shown as F#(b5). A bass on the root counts as none, so G/G may stand in wherever G may.
 - Where chords stay as written, each stand-in follows its own chord, so A#7 and Bb7 become A# and Bb.
   The heading has the first.
+- A bass is a third above its root by its pitch, however it's spelled, so Asus2/Db takes A too.
+- The star from `--mark` follows the whole name, as in D/F#*, and counts as part of its chord when the
+  words are spaced and wrapped.
 - There's a heading only with `--to`, `--by` or `--knows`, and a song with no chords needs `--from` too.
