@@ -22,10 +22,11 @@ pub table Form    | suffix: Str | kind: Kind  | notes: [Int] {
   no_fifth        | "sus4(no5)" | :no_third   | [0, 5]
 }
 
-pub table Bass | step: Int {
-  on_root      | 0
-  on_third     | 4
-  on_seventh   | 10
+pub table Bass   | step: Int {
+  on_root        | 0
+  on_minor_third | 3
+  on_major_third | 4
+  on_seventh     | 10
 }
 
 pub data Grip { root: Step, form: Form, bass: Bass }
@@ -72,7 +73,12 @@ pub fn Grip.eased(self, known: [Grip], key: Scale) -> Grip {
   if @form.kind is not :no_third or not @form.notes.has(7) { return self }
   scale = if key.is_minor { [0, 2, 3, 5, 7, 8, 10] } else { [0, 2, 4, 5, 7, 9, 11] }
   step = (@root - key.tonic).floor_mod(12)
-  is_major = scale.has((step + 4) % 12) or step == 7
+  is_major = match @bass {
+    :on_major_third => true
+    :on_minor_third => false
+    :on_root | :on_seventh => scale.has((step + 4) % 12) or step == 7
+  }
+
   plain = Grip { root: @root, form: if is_major { :major } else { :minor }, bass: :on_root }
   if known.has(plain) { plain } else { self }
 }

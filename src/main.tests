@@ -351,6 +351,33 @@ test "a chord with no stand-in stays whole, and is unfamiliar" with scenarios {
   })
 }
 
+test "a third in the bass picks the stand-in for a chord that has none" with scenarios {
+  with_tool(() => {
+    options = "--from C --knows C,A,Am,D,Dm,G,Gm --easy --max-capo 0"
+    input = "[Asus2/C#]One [D5/F#]two [Gsus4/Bb]three [Asus2/E]four\n"
+    expect run_command(options, input) == printed([
+      "Key: C",
+      "Capo: none",
+      "Unfamiliar shapes: none",
+      "Easier shapes: A for Asus2/C#, D for D5/F#, Gm for Gsus4/Bb, Am for Asus2/E",
+      "",
+      "A   D   Gm    Am",
+      "One two three four",
+    ])
+
+    // Am can't stand in, so the capo goes where G can.
+    expect run_command("--from C --knows Am,G --easy", input: "[Asus2/C#]One\n") == printed([
+      "Key: C",
+      "Capo: fret 2 (play in Bb)",
+      "Unfamiliar shapes: none",
+      "Easier shapes: G for Gsus2/B",
+      "",
+      "G",
+      "One",
+    ])
+  })
+}
+
 test "the capo is chosen with the stand-ins in" with scenarios {
   with_tool(() => {
     options = "--from D --to Bb --knows G,C,D,Em,Am,A7 --easy --width 32"

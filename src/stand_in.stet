@@ -19,7 +19,9 @@ spec fn is_last_resort(other: Shape, shape: Shape, key: Key) -> Bool {
     :minor => (step + 4) % 12 is 0 | 2 | 3 | 5 | 7 | 8 | 10
   }
 
-  third = if third_is_in_scale or step == 7 { 4 } else { 3 }
+  bass_step = (shape.bass - shape.root).floor_mod(12)
+  key_third = if third_is_in_scale or step == 7 { 4 } else { 3 }
+  third = if bass_step is 3 | 4 { bass_step } else { key_third }
   shape.tones[7]
     and not (shape.tones[3] or shape.tones[4])
     and other.root == shape.root
@@ -85,16 +87,22 @@ fn is_simpler(other: Shape, shape: Shape) -> Bool {
 
 fn note_count(shape: Shape) -> Int { shape.tones.count(is_played => is_played) }
 
-// Returns the major or minor chord that the key suggests for one with a plain fifth and no third.
+// A third in the bass decides, since the other one would clash with it. Otherwise the key does.
+fn takes_major_third(shape: Shape, key: Key) -> Bool {
+  if shape.bass == note.raise(shape.root, 4) { return true }
+  if shape.bass == note.raise(shape.root, 3) { return false }
+  key.scale_note(note.raise(shape.root, 4)) is not none
+    or shape.root == note.raise(key.tonic().pitch(), 7)
+}
+
+// Returns the major or minor chord that suits one with a plain fifth and no third.
 fn with_third(shape: Shape, key: Key) -> Shape? {
   claim every other: Shape { (result == other) == is_last_resort(other, shape, key) }
 
   if quality.triad_of(shape.tones) is not :thirdless or not shape.tones[7] { return none }
-  is_major = key.scale_note(note.raise(shape.root, 4)) is not none
-    or shape.root == note.raise(key.tonic().pitch(), 7)
   var tones: Tones = [false; 12]
   tones[0] = true
-  tones[if is_major { 4 } else { 3 }] = true
+  tones[if takes_major_third(shape, key) { 4 } else { 3 }] = true
   tones[7] = true
   Shape { root: shape.root, tones, bass: shape.root }
 }
@@ -105,6 +113,15 @@ pub fn find(shape: Shape, known: [Shape], key: Key) -> Int? {
   claim (result is not none) == is_replaced(shape, known, key)
   claim if result is some(at) {
     is_chosen(at, shape, known, key) and is_safe_for(known[at], shape)
+  }
+
+  // A stand-in never brings in one third against the other in the bass.
+  claim if result is some(at) {
+    every third in 3..5 {
+      if known[at].tones[third] and not shape.tones[third] {
+        shape.bass != (shape.root + if third == 3 { 4 } else { 3 }).floor_mod(12)
+      }
+    }
   }
 
   if known.has(shape) { return none }

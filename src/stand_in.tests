@@ -62,6 +62,25 @@ test "a chord with no third takes the one that its key suggests" {
   expect stand_in_for("Dsus2", "D Dm", key: "Am") == "Dm"
 }
 
+test "a third in the bass decides in place of the key" {
+  key = each("C", "A", "G", "Am", "Gm", "Dm")
+  expect stand_in_for(each("Asus2/C#", "Asus2/Db"), "Am A", key) == "A"
+  expect stand_in_for(each("Gsus4/Bb", "G5/A#"), "G Gm", key) == "Gm"
+  expect stand_in_for("B7sus4/D", "B Bm", key) == "Bm"
+
+  // It has to be that very chord, and it's still the last try.
+  expect stand_in_for("Asus2/C#", "Am A/C# A7", key) is none
+  expect stand_in_for("Gsus4/Bb", "G Gm/Bb Gm7", key) is none
+  expect stand_in_for("Asus2/C#", "A Asus2", key) == "Asus2"
+  expect stand_in_for("Asus4(no5)/C#", "A Am", key) is none
+}
+
+test "any other bass leaves it to the key" {
+  name = "Asus2/{each("Bb", "B", "D", "Eb", "E", "F", "F#", "G", "G#", "A")}"
+  expect stand_in_for(name, "A Am", key: "C") == "Am"
+  expect stand_in_for(name, "Am A", key: "D") == "A"
+}
+
 test "a third is added only as a last resort, to a plain fifth, and in just that chord" {
   expect stand_in_for("Gsus4", "G G5") == "G5"
   expect stand_in_for("Gsus4(b5)", "G Gm") is none
