@@ -50,6 +50,17 @@ fn label(written: Str) -> Label {
   Label { text, width }
 }
 
+spec fn printed_name(change: Change) -> [u8] {
+  if change.is_starred { change.name.bytes + ['*'] } else { change.name.bytes }
+}
+
+// A star is part of its chord's label, so that the layout leaves room for it.
+fn chord_label(change: Change) -> Label {
+  claim result.shows(printed_name(change))
+
+  if change.is_starred { label("{change.name}*") } else { label(change.name) }
+}
+
 // One letter of the lyric, with its accents, and the chord that starts on it. The two share a cell
 // so that nothing can move one without the other. A chord with no syllable has an empty letter.
 pub data Cell { letter: Label, chord: Label? = none, source: ProofOnly<Span> }
@@ -103,7 +114,7 @@ spec fn Cell.has_change(self, line: Line, index: Int) -> Bool {
   change = line.changes.get(index) else return false
   Span { start, end } = @source
   @chord is some(chord)
-    and chord.shows(change.name)
+    and chord.shows(printed_name(change))
     and start <= change.at
     and (change.at < end
       or start == line.lyric.size
@@ -129,7 +140,7 @@ pub spec fn show_line(cells: [Cell], line: Line) -> Bool {
 fn chord_alone(change: Change, at: Size) -> Cell {
   Cell {
     letter: label(""),
-    chord: label(change.name),
+    chord: chord_label(change),
     source: proof_only(Span { start: at, end: at }),
   }
 }
@@ -162,7 +173,7 @@ pub fn cells_of(line: Line) -> List<Cell> {
 
     var chord: Label? = none
     if line.changes.get(placed) is some(change) and change.at < end {
-      chord = label(change.name)
+      chord = chord_label(change)
       placed += 1
     }
 

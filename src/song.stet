@@ -3,8 +3,14 @@ import ./chord { Chord }
 
 part proofs/song
 
-// A chord that starts `at` this byte of the lyric. `name` is how the sheet shows it.
-pub type Change { pub readonly at: Size, pub readonly name: Text, pub readonly chord: Chord }
+// A chord that starts `at` this byte of the lyric. `name` is how the sheet shows it, with a star
+// after it if it `is_starred`.
+pub type Change {
+  pub readonly at: Size,
+  pub readonly name: Text,
+  pub readonly chord: Chord,
+  pub readonly is_starred: Bool = false,
+}
   // The name that's printed is a name of the chord that's shifted and counted.
   claim if chord.parse(@name) returns named { named == @chord }
   claim @chord.is_readable()
@@ -19,6 +25,8 @@ pub fn Change.with_chord(self, take other: Chord) -> Change {
   proof chord.name_reads_back(other, name)
   Change { at: @at, name, chord: other }
 }
+
+pub fn Change.with_star(self, is_starred: Bool) -> Change { Change { ..self, is_starred } }
 
 // The lyric has had its chords taken out. The changes are in the order that they're played.
 pub type Line { pub readonly lyric: Text, pub readonly changes: List<Change> = [] }
