@@ -34,6 +34,7 @@ There's a longer song to try: `out/songsheet songs/amazing-grace.txt --by -2`.
 | `-f`, `--from KEY` | Gives the key that it's written in. Use it if the heading shows a wrong guess. |
 | `-k`, `--knows CHORDS` | Lists the shapes that the player knows, with commas or spaces between them. |
 | `-e`, `--easy` | Replaces chords with stand-ins that the player knows. It needs `--knows`. |
+| `-m`, `--mark` | Prints `*` after each chord whose shape is unfamiliar. It needs `--knows`. |
 | `--max-capo FRET` | Keeps the capo at or below a fret, from 0 to 11. The default is 7. |
 | `-w`, `--width COLUMNS` | Sets the page's width. The default is 80. |
 
@@ -74,6 +75,21 @@ A stand-in's root and bass are spelled like the sheet's other chords, and the re
 `--knows`. The capo goes where the fewest unfamiliar shapes are left once the stand-ins are in. A tie goes
 to the fret where the fewest shapes are replaced, and then to the lower.
 
+## Stars
+With `--mark`, each chord whose shape is unfamiliar has a star, so that the player sees it coming:
+
+    $ echo '[G]Amazing [Em]grace, how [C]sweet the [Em]sound' | out/songsheet -f G -k G,C,D -m
+    Key: G
+    Capo: none
+    Unfamiliar shapes: Em*
+
+    G       Em*        C         Em*
+    Amazing grace, how sweet the sound
+
+It goes by the chord as it's shown, after any shift, capo and stand-in, so a known chord or a stand-in
+never gets one. A shape has its star every time that it's played, however it's spelled, and in the
+heading's list of unfamiliar shapes. The key, the capo, the stand-ins and the warnings stay the same.
+
 ## Warnings
 With `--to`, `--by` or `--knows`, each bracket that isn't a chord but seems to hold one gets a line on
 standard error, after the sheet:
@@ -93,6 +109,8 @@ that fails prints only its error.
 - A shift can't turn a minor song into a major one, or back. For a minor song, `--to D` is refused:
   write `--to Dm`.
 - Knowing D doesn't cover D7 or D/F#. List each shape in `--knows`, or give `--easy` to play D for them.
+- A name may have a footnote star of its own, as in `[G*]`, and `--mark` leaves it there. So a known G*
+  looks marked, and an unfamiliar one is shown as `G**`.
 - `[A]` is a chord even when it's alone on a line, so write such a label without brackets.
 - `Bbb5` is a power chord on B double flat, and `Ebb9` is on E double flat. For a flat fifth or ninth,
   write `Bb(b5)` or `Eb(b9)`.

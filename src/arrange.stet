@@ -6,6 +6,7 @@ import ./guess
 import ./key { Key }
 import ./song { Change, Line, Song, chords_in }
 import ./stand_in
+import ./star
 import ./transpose
 
 part proofs/arrange
@@ -316,8 +317,14 @@ pub fn arrange(song: Song, request: Request) -> Arrangement? {
   eased
 }
 
+// The song with a star on each chord whose shape the heading lists as unfamiliar.
+pub fn Arrangement.starred_song(self) -> Song {
+  advice = @capo else return @song
+  star.star_listed(@song, advice.unfamiliar)
+}
+
 // The lines that go above the song. They name the old key, so that a wrong guess is noticed.
-pub fn Arrangement.heading(self) -> List<Text> {
+pub fn Arrangement.heading(self, has_stars: Bool) -> List<Text> {
   claim result.size == if @capo is none { 1 } else if @capo?.swaps is none { 3 } else { 4 }
   claim if @key == @old_key {
     result[0] == "Key: {@key}"
@@ -337,7 +344,9 @@ pub fn Arrangement.heading(self) -> List<Text> {
     if advice.unfamiliar.is_empty() {
       result[2] == "Unfamiliar shapes: none"
     } else {
-      result[2] == "Unfamiliar shapes: " + advice.unfamiliar.map(found => found.text()).join(", ")
+      names =
+        advice.unfamiliar.map(found => if has_stars { found.text() + "*" } else { found.text() })
+      result[2] == "Unfamiliar shapes: " + names.join(", ")
     }
   }
 
@@ -351,10 +360,11 @@ pub fn Arrangement.heading(self) -> List<Text> {
 
   key_line = if @key == @old_key { "Key: {@key}" } else { "Key: {@key} (from {@old_key})" }
   advice = @capo else return [key_line]
+  unfamiliar = advice.unfamiliar.map(found => if has_stars { "{found}*" } else { "{found}" })
   var lines: List<Text> = [
     key_line,
     if advice.fret == 0 { "Capo: none" } else { "Capo: fret {advice.fret} (play in {advice.key})" },
-    "Unfamiliar shapes: {listed_or_none(advice.unfamiliar.map(found => "{found}"))}",
+    "Unfamiliar shapes: {listed_or_none(unfamiliar)}",
   ]
   if advice.swaps is some(swaps) {
     lines.push("Easier shapes: {listed_or_none(swaps.map(swap => "{swap}"))}")

@@ -21,11 +21,14 @@ data Options {
   knows: List<Text>,
   // swap unknown chords for simpler ones from --knows, such as G for G7/B
   easy: Bool,
+  // print * after each chord whose shape isn't in --knows, such as Bm*
+  mark: Bool,
   max_capo: Fret?,        // put the capo no higher than this fret (default: 7)
   width: PageWidth = 80,  // wrap lines at this many columns
 }
   where to_key is none or semitones is none, "give --to or --by, and not both",
     not easy or not knows.is_empty(), "--easy needs --knows",
+    not mark or not knows.is_empty(), "--mark needs --knows",
     max_capo is none or not knows.is_empty(), "--max-capo needs --knows"
 
 Options is cli.Cli {
@@ -35,6 +38,7 @@ Options is cli.Cli {
   from_key as "-f --from KEY",
   knows as "-k --knows CHORDS",
   easy as "-e --easy",
+  mark as "-m --mark",
   max_capo as "--max-capo FRET",
   width as "-w --width COLUMNS"
 }
@@ -53,11 +57,12 @@ fn Options.player(self) -> Player? {
   Player(listed, @max_capo else capo.default_max_fret, wants_stand_ins: @easy)
 }
 
-fn make_sheet(text: Str, request: Request, width: PageWidth) -> Text {
+fn make_sheet(text: Str, request: Request, width: PageWidth, has_stars: Bool) -> Text {
   written = song.parse(text)
   arrangement = arrange.arrange(written, request) else return sheet.draw(written, width)
-  heading = arrangement.heading()
-  sheet.draw(arrangement.song.with_heading(heading), width)
+  heading = arrangement.heading(has_stars)
+  shown = if has_stars { arrangement.starred_song() } else { arrangement.song }
+  sheet.draw(shown.with_heading(heading), width)
 }
 
 fn wrong_mode_message(wrong: WrongMode) -> Text {
@@ -92,7 +97,7 @@ fn main() -> u8 {
   }
 
   text = input.utf8() else return report_error(1, "the song isn't UTF-8 text")
-  output = make_sheet(text, request, options.width) catch wrong {
+  output = make_sheet(text, request, options.width, has_stars: options.mark) catch wrong {
     return report_error(2, wrong_mode_message(wrong))
   }
 
