@@ -188,7 +188,7 @@ test "there's a warning for just the brackets that leave a chord's name behind" 
       for bracket in brackets.to_warn_of(line) { expected.add(warning(at + 1, bracket)) }
     }
 
-    for options in ["--from G --to A", "--by 0", "--knows G"] {
+    for options in ["--from G --to A", "--by 0", "--knows G", "--knows G --mark"] {
       run = run_command(options, input: reading.saved_with(text, [ending]))
       expect (run.exit_code, run.stderr) == (0, expected)
     }
@@ -656,6 +656,41 @@ test "the heading and the shapes on a sheet are right for its song and its playe
   })
 }
 
+test "--mark stars just the listed shapes, changes nothing else, and leaves the sheet singable" (
+  lines: List<List<Piece>>,
+  semitones: i8?,
+  known_shapes: List<KnownShape>,
+  is_easy: Bool,
+  max_fret: Fret,
+  width: NarrowPage,
+) with scenarios {
+  with_tool(() => {
+    known = known_shapes.map(at => "{shapes[at]}").join(",")
+    var options = "-f G -k '{known}' --max-capo {max_fret}"
+    if semitones is some(shift) { options.add(" -b {shift}") }
+    if is_easy { options.add(" -e") }
+    input = reading.song_text(lines)
+
+    plain = run_command("{options} -w 200", input).stdout
+    expect not plain.contains("*")
+    (plain_heading, some(plain_body)) = plain.cut_text("\n\n") else panic("there's no heading")
+    var expected = plain_heading.lines().map(line => "{line}")
+    names = expected[2].trim_prefix("Unfamiliar shapes: ").replace(",", "")
+    listed = names.words().filter(name => name != "none").map(name => "{name}")
+    expected[2] = "Unfamiliar shapes: {list_or_none(listed.map(name => "{name}*"))}"
+
+    run = run_command("{options} -m -w {width}", input)
+    expect (run.exit_code, run.stderr) == (0, "")
+    (heading, some(body)) = run.stdout.cut_text("\n\n") else panic("there's no heading")
+    expect heading.words().list().join("") == expected.join("").replace(" ", "")
+    expect heading.lines().all(line => line.size <= width)
+    expect reading.expect_singable(body.lines(), lines, width)
+      == reading.expect_singable(plain_body.lines(), lines, 200).map(name => {
+        if listed.any(other => sound_of(other) == sound_of(name)) { "{name}*" } else { name }
+      })
+  })
+}
+
 // Moves a drawn shape to where one of the song's roots is played at fret 0, 2, 5 or 7, so that it
 // often fits the song, and several frets compete.
 fn near_song(drawn: Grip, heard: [Grip]) -> Grip {
@@ -666,7 +701,7 @@ fn list_or_none(items: [Text]) -> Text {
   if items.is_empty() { "none" } else { items.join(", ") }
 }
 
-test "with --easy, the capo, the heading and the chords match a slow model's" (
+test "with --easy, the capo, the heading, the chords and any stars match a slow model's" (
   drawn_song: [Grip; 6],
   drawn_known: List<[Grip; 8]>,
   key: Scale,
@@ -689,19 +724,23 @@ test "with --easy, the capo, the heading and the chords match a slow model's" (
     swaps = advice.swaps.map(((stand_in, chord)) => "{stand_in.name()} for {chord.name()}")
 
     names = known.map(grip => grip.name()).join(",")
-    run = run_command(
-      "-e -f {key.name()} -b {semitones} -k '{names}' --max-capo {max_fret} -w 200",
-      input: written.map(grip => "[{grip.name()}]la\n").join(""),
-    )
-    expect (run.exit_code, run.stderr) == (0, "")
-    expect beginner.with_sharps(run.stdout).lines()[1..].join("\n")
-      == [
-        if fret == 0 { "Capo: none" } else { "Capo: fret {fret} (play in {played_in})" },
-        "Unfamiliar shapes: {list_or_none(advice.unfamiliar.map(grip => grip.name()))}",
-        "Easier shapes: {list_or_none(swaps)}",
-        "",
-        advice.shown.map(grip => "{grip.name()}\nla").join("\n"),
-      ].join("\n")
+    options = "-e -f {key.name()} -b {semitones} -k '{names}' --max-capo {max_fret} -w 200"
+    input = written.map(grip => "[{grip.name()}]la\n").join("")
+    for (option, star) in [("", ""), ("--mark", "*")] {
+      run = run_command("{options} {option}", input)
+      expect (run.exit_code, run.stderr) == (0, "")
+      unfamiliar = advice.unfamiliar.map(grip => grip.name() + star)
+      shown =
+        advice.shown.map(grip => if known.has(grip) { grip.name() } else { grip.name() + star })
+      expect beginner.with_sharps(run.stdout).lines()[1..].join("\n")
+        == [
+          if fret == 0 { "Capo: none" } else { "Capo: fret {fret} (play in {played_in})" },
+          "Unfamiliar shapes: {list_or_none(unfamiliar)}",
+          "Easier shapes: {list_or_none(swaps)}",
+          "",
+          shown.map(name => "{name}\nla").join("\n"),
+        ].join("\n")
+    }
   })
 }
 

@@ -56,6 +56,13 @@ for song in many_lines one_line; do
   cmp expected out
 done
 
+# The same songs with a star on every G7, and on the one in the heading.
+for song in many_lines one_line; do
+  "$PROGRAM" "$song" --by 3 --knows G,C,D --mark > out
+  expect "$(grep -o '[^ ]*\*' out | uniq -c | tr -s ' ' | sed 's/^ //')" "50001 G7*" "the stars of $song"
+  expect "$(awk 'length > 80' out)" "" "the overlong starred rows of $song"
+done
+
 # One endless word, with a chord on each letter.
 repeat 200000 '[Am7]o' | tr -d '\n' | "$PROGRAM" > out
 expect "$(grep -o Am7 out | wc -l | tr -d ' ')" 200000 "the chords of a long word"
