@@ -31,6 +31,7 @@ spec fn line_has_moved(moved: Line, line: Line, semitones: Int) -> Bool {
     and moved.changes.size == line.changes.size
     and every at, change in line.changes {
       moved.changes[at].at == change.at
+        and moved.changes[at].is_starred == change.is_starred
         and transpose.has_moved(moved.changes[at].chord, change.chord, semitones)
     }
 }
@@ -70,6 +71,7 @@ spec fn line_is_moved_or_eased(
     and shown.changes.size == line.changes.size
     and every at, change in line.changes {
       shown.changes[at].at == change.at
+        and shown.changes[at].is_starred == change.is_starred
         and is_moved_or_eased(shown.changes[at].chord, change.chord, semitones, player, key)
     }
 }
@@ -101,6 +103,7 @@ spec fn distance(from: Key, to: Key) -> Int { to.tonic().pitch() - from.tonic().
 fn shift_change(change: Change, semitones: Int, new_key: Key) -> Change {
   claim result.at == change.at and transpose.has_moved(result.chord, change.chord, semitones)
   claim transpose.is_spelled_for(result.chord, new_key) and result.name == result.chord.spelling()
+  claim result.is_starred == change.is_starred
 
   change.with_chord(transpose.shift(change.chord, semitones, new_key))
 }
@@ -319,8 +322,36 @@ pub fn arrange(song: Song, request: Request) -> Arrangement? {
 
 // The song with a star on each chord whose shape the heading lists as unfamiliar.
 pub fn Arrangement.starred_song(self) -> Song {
+  claim if @capo is some(advice) {
+    star.has_stars(result, @song, advice.unfamiliar)
+  } else {
+    identical(result, @song)
+  }
+
   advice = @capo else return @song
   star.star_listed(@song, advice.unfamiliar)
+}
+
+spec fn stars_just_unknown(song: Song, player: Player) -> Bool {
+  every line in song.lines {
+    every change in line.changes {
+      change.is_starred == not player.known.has(shape_of(change.chord))
+    }
+  }
+}
+
+// The player is never caught out by a chord that has no star, or put off one that they know.
+pub proof fn stars_are_on_unknown_chords(song: Song, request: Request) {
+  claim if request.player is some(player) and arrange(song, request) returns some(arranged) {
+    stars_just_unknown(arranged.starred_song(), player)
+  } by {
+    if request.player is some(player)
+        and arrange(song, request) returns some(arranged)
+        and arranged.capo is some(advice)
+        and arranged.starred_song() returns starred {
+      listed_stars_are_unknown(starred, arranged.song, advice.unfamiliar, player)
+    }
+  }
 }
 
 // The lines that go above the song. They name the old key, so that a wrong guess is noticed.

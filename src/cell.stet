@@ -50,13 +50,15 @@ fn label(written: Str) -> Label {
   Label { text, width }
 }
 
-spec fn printed_name(change: Change) -> [u8] {
-  if change.is_starred { change.name.bytes + ['*'] } else { change.name.bytes }
+// Whether the label is the chord's name, followed by its star if it has one.
+spec fn Label.shows_chord(self, change: Change) -> Bool {
+  if not change.is_starred { return @shows(change.name) }
+  change.name.size < Size.max_items() and @shows(change.name.bytes + ['*'])
 }
 
 // A star is part of its chord's label, so that the layout leaves room for it.
 fn chord_label(change: Change) -> Label {
-  claim result.shows(printed_name(change))
+  claim result.shows_chord(change)
 
   if change.is_starred { label("{change.name}*") } else { label(change.name) }
 }
@@ -114,7 +116,7 @@ spec fn Cell.has_change(self, line: Line, index: Int) -> Bool {
   change = line.changes.get(index) else return false
   Span { start, end } = @source
   @chord is some(chord)
-    and chord.shows(printed_name(change))
+    and chord.shows_chord(change)
     and start <= change.at
     and (change.at < end
       or start == line.lyric.size

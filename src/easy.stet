@@ -52,6 +52,7 @@ pub spec fn change_is_eased(
   }
 
   eased.at == change.at
+    and eased.is_starred == change.is_starred
     and eased.name == eased.chord.spelling()
     and stands_in(eased.chord, change.chord, player, key, is_respelled)
 }

@@ -18,12 +18,12 @@ pub type Change {
 // Puts another chord in this one's place, under its own name.
 pub fn Change.with_chord(self, take other: Chord) -> Change {
   proved require other.is_readable()
-  claim result.at == @at and identical(result.chord, old other)
+  claim result.at == @at and result.is_starred == @is_starred and identical(result.chord, old other)
   claim result.name == result.chord.spelling()
 
   name = "{other}"
   proof chord.name_reads_back(other, name)
-  Change { at: @at, name, chord: other }
+  Change { ..self, name, chord: other }
 }
 
 pub fn Change.with_star(self, is_starred: Bool) -> Change { Change { ..self, is_starred } }
@@ -99,9 +99,11 @@ spec fn closes_chord(text: [u8], close: Int) -> Bool {
 
 // Whether every bracketed chord was taken out of the text, and all else was left as it was.
 spec fn is_read_from(line: Line, text: Str) -> Bool {
-  as_typed(line.lyric, line.changes) == text.bytes and every close in 0..text.size {
-    if closes_chord(text, close) { closing_brackets(line.changes).has(close) }
-  }
+  as_typed(line.lyric, line.changes) == text.bytes
+    and every change in line.changes { not change.is_starred }
+    and every close in 0..text.size {
+      if closes_chord(text, close) { closing_brackets(line.changes).has(close) }
+    }
 }
 
 // The size of the line ending that the text begins with, or 0 if it begins with none.
@@ -144,6 +146,7 @@ pub fn parse_line(text: Str) -> Line {
     invariant done >= 0 and rest == text.bytes[done..] and (done == 0 or text[done - 1] == ']')
     invariant are_in_order(changes, lyric.size) and done == lyric.size + typed_size(changes)
     invariant as_typed(lyric, changes) == text.bytes[..done]
+    invariant every change in changes { not change.is_starred }
     invariant every close in 0..done {
       if closes_chord(text, close) { closing_brackets(changes).has(close) }
     }

@@ -3,7 +3,26 @@
 import ./chord { Chord, Shape, shape_of }
 import ./song { Line, Song }
 
+spec fn line_has_stars(starred: Line, line: Line, shapes: [Shape]) -> Bool {
+  starred.lyric == line.lyric
+    and starred.changes.size == line.changes.size
+    and every at, change in line.changes {
+      shown = starred.changes[at]
+      (shown.at, shown.name, shown.chord) == (change.at, change.name, change.chord)
+        and shown.is_starred == shapes.has(shape_of(change.chord))
+    }
+}
+
+// Whether just the chords that have a listed shape are starred, and nothing else has changed.
+pub spec fn has_stars(starred: Song, song: Song, listed: [Chord]) -> Bool {
+  starred.lines.size == song.lines.size and every at, line in song.lines {
+    line_has_stars(starred.lines[at], line, listed.map(shape_of))
+  }
+}
+
 fn star_line(line: Line, shapes: Set<Shape>) -> Line {
+  claim line_has_stars(result, line, shapes.keys())
+
   line.with_changes(
     line.changes.map(change => change.with_star(shapes.has(shape_of(change.chord))))
   )
@@ -11,6 +30,8 @@ fn star_line(line: Line, shapes: Set<Shape>) -> Line {
 
 // Stars each chord that has the shape of a listed one, however it's spelled.
 pub fn star_listed(song: Song, listed: [Chord]) -> Song {
+  claim has_stars(result, song, listed)
+
   shapes = Set.of(listed.map(shape_of))
   Song { lines: song.lines.map(line => star_line(line, shapes)) }
 }

@@ -110,6 +110,25 @@ proof fn easing_fits_counts(
   capo.easing_leaves_count(chords_in(eased.lines), chords_in(played.lines), player, key)
 }
 
+proof fn every_chord_is_counted(lines: [Line]) {
+  claim every line in lines {
+    every change in line.changes { chords_in(lines).has(change.chord) }
+  }
+
+  if not lines.is_empty() { every_chord_is_counted(lines[..lines.size - 1]) }
+}
+
+proof fn listed_stars_are_unknown(starred: Song, song: Song, listed: [Chord], player: Player) {
+  require star.has_stars(starred, song, listed)
+  require capo.lists_unknown(listed, chords_in(song.lines), player.known)
+  claim stars_just_unknown(starred, player)
+
+  every_chord_is_counted(song.lines)
+  prove every chord in chords_in(song.lines) {
+    listed.map(shape_of).has(shape_of(chord)) == not player.known.has(shape_of(chord))
+  }
+}
+
 proof fn octaves_dont_matter(moved: Song, song: Song, semitones: Int, other: Int) {
   require song_has_moved(moved, song, semitones), (semitones - other).floor_mod(12) == 0
   claim song_has_moved(moved, song, other)
