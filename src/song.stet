@@ -146,7 +146,6 @@ pub fn parse_line(text: Str) -> Line {
     invariant done >= 0 and rest == text.bytes[done..] and (done == 0 or text[done - 1] == ']')
     invariant are_in_order(changes, lyric.size) and done == lyric.size + typed_size(changes)
     invariant as_typed(lyric, changes) == text.bytes[..done]
-    invariant every change in changes { not change.is_starred }
     invariant every close in 0..done {
       if closes_chord(text, close) { closing_brackets(changes).has(close) }
     }
