@@ -146,13 +146,18 @@ finishes. `stet prove --list-claims` prints the claims.
 - **Stand-ins** (stand_in.stet, easy.stet, arrange.stet). With `--easy`, a chord is replaced just when the
   rules above give it a stand-in, and by the one that they pick. That's a shape that the player knows, on
   the chord's root, and it adds no note except a third to a chord that had none, leaving the bass aside.
-  A chord that the player knows is never replaced, and nor is any without `--easy`.
+  It never adds one third against the other in the chord's bass. A chord that the player knows is never
+  replaced, and nor is any without `--easy`.
 - **The capo** (arrange.stet, capo.stet). For the song in its new key, no allowed fret leaves fewer
   unfamiliar shapes than the chosen one, and no lower fret leaves as few. With `--easy`, they're counted
   once the stand-ins are in, and a tie goes first to the fret where the fewest are replaced. The heading
   names that fret and the keys, and lists just the shapes on the sheet that the player doesn't know,
   once each. With `--easy` it also lists each replaced shape once, with its stand-in.
   The highest allowed fret is `--max-capo`, or else 7 (main.stet).
+- **Stars** (star.stet, arrange.stet). Starring an arranged song gives a star to just the chords whose shapes
+  are listed as unfamiliar, which are just those that the player doesn't know, and changes nothing else in
+  it. Each name in the heading's list gets one too. Reading, shifting and stand-ins add none. A chord's
+  star is set straight after its name, and the claims below count it as part of the chord.
 - **Syllables** (cell.stet). No letter or chord is lost or reordered, and each chord is paired with
   the letter that it was written before. It has none only at the end of a line, or if the next chord
   is on the same letter. No letter or name that's drawn has an ASCII control character.
@@ -180,13 +185,13 @@ finishes. `stet prove --list-claims` prints the claims.
   chosen place, and where a long word is cut.
 - Which brackets get a warning, and their line numbers.
 - The rest of main.stet: reading the options and the file, passing the song from each step to the
-  next, which options turn warnings on, messages and exit codes.
+  next, which options turn stars and warnings on, messages and exit codes.
 - That the command doesn't crash or hang, on damaged input or on very long songs.
 
 Tests also read generated sheets back as a singer would (src/reading.tests). Their songs have several
 lines, tabs, accents, wide letters and hyphens, and go through the whole command with a shift and a capo.
 Others put chords' names together from their parts (src/notation.tests), and check their notes.
-Warnings and stand-ins are compared with slow models' (src/brackets.tests, src/beginner.tests), and songs
-are saved with each line ending.
+Warnings, stand-ins and stars are compared with slow models' (src/brackets.tests, src/beginner.tests),
+sheets are compared with and without `--mark`, and songs are saved with each line ending.
 
 No rule rests on a check at run time. Indexes and sums that aren't proved safe are guarded there.
