@@ -120,16 +120,21 @@ that fails prints only its error.
   out from under their chords.
 
 ## What's proved
-Each step from a song's text to its sheet has its own proof, for every input on which the step
-finishes. `stet prove --list-claims` prints the claims.
+Each step below is proved by itself, for every input on which it finishes. `stet prove --list-claims`
+prints the claims.
 
-- **Reading** (song.stet). Each of the five line endings is read as one LF, and nothing else ends a
-  line. Every bracket that holds a chord's name is taken out as a chord, and putting those back at
-  their places gives the line as it was typed.
-- **Names** (song.stet, chord.stet). The name that each chord carries to the sheet, shifted or not,
-  is one that songsheet reads as that same chord.
-- **Shifting** (arrange.stet). Every root and bass note moves by the same number of semitones, which
-  takes the song from its old key to the one that was asked for, less the capo's fret. The words, the
+The proofs rely on two jobs that are only tested: telling what a chord's name means, and guessing the
+song's key. So a sheet can meet every rule here and still be wrong. A chord that isn't recognized stays
+in the old key, one that's misread is counted as the wrong shape, and a wrong guess can shift or spell
+the whole song for the wrong key.
+
+- **Reading** (song.stet). Each of the five line endings ends one line, and nothing else does. Every
+  bracket that holds a chord's name is taken out as a chord, and putting those back at their places
+  gives the line as it was typed.
+- **Names** (song.stet, chord.stet). Each chord's name on the sheet, shifted or not, is one that
+  songsheet would read back as that same chord.
+- **Shifting** (arrange.stet). Every root and bass note moves by the same number of semitones. Played
+  with the capo, if there is one, the song sounds in the key that was asked for. The words, the
   chords' places in them and the kind of each chord don't change. The one exception is a chord that
   `--easy` replaces.
 - **Spelling** (arrange.stet, transpose.stet). With no shift and no capo, chords stay as they were
@@ -137,52 +142,55 @@ finishes. `stet prove --list-claims` prints the claims.
   stand-ins, is spelled for the key that it's played in:
   - No root or bass has a double sharp or flat, and no chord has two names for one pitch.
   - A root that's in the key's scale has the scale's spelling. Outside the scale, a white piano key
-    has its plain name, and a black one has the sign that the same step has in C major: Db, Eb, F#,
-    Ab and Bb, but C#m and G#m, and always a sharp for a diminished chord.
-  - A bass that's the chord's third or fifth, even a flat or sharp fifth, is spelled as that, if one
-    sign is enough. Any other has the scale's spelling if it's in the scale, or else its plain name
-    if it's a white key. Failing those, a seventh is spelled as the seventh, as in Bdim7/Ab, again if
-    one sign is enough.
-- **Stand-ins** (stand_in.stet, easy.stet, arrange.stet). With `--easy`, a chord is replaced just when the
-  rules above give it a stand-in, and by the one that they pick. That's a shape that the player knows, on
-  the chord's root, and it adds no note except a third to a chord that had none, leaving the bass aside.
-  It never adds one third against the other in the chord's bass. A chord that the player knows is never
-  replaced, and nor is any without `--easy`.
-- **The capo** (arrange.stet, capo.stet). For the song in its new key, no allowed fret leaves fewer
-  unfamiliar shapes than the chosen one, and no lower fret leaves as few. With `--easy`, they're counted
-  once the stand-ins are in, and a tie goes first to the fret where the fewest are replaced. The heading
-  names that fret and the keys, and lists just the shapes on the sheet that the player doesn't know,
-  once each. With `--easy` it also lists each replaced shape once, with its stand-in.
-  The highest allowed fret is `--max-capo`, or else 7 (main.stet).
-- **Stars** (star.stet, arrange.stet). Starring an arranged song gives a star to just the chords whose shapes
-  are listed as unfamiliar, which are just those that the player doesn't know, and changes nothing else in
-  it. Each name in the heading's list gets one too. Reading, shifting and stand-ins add none. A chord's
-  star is set straight after its name, and the claims below count it as part of the chord.
+    has its plain name.
+  - In C major, the roots on black keys are Db, Eb, F#, Ab and Bb, except in C#m, G#m and diminished
+    chords, which take sharps. Other keys follow that pattern, on the same steps of their scales.
+  - A bass that's the chord's third or fifth, even a flat or sharp fifth, is spelled as that, unless
+    it would need a double sign.
+  - Any other bass has the scale's spelling if it's in the scale, or else its plain name if it's a white
+    key. On a black key outside the scale, the chord's seventh is spelled as that, as in Bdim7/Ab, unless
+    it would need a double sign.
+- **Stand-ins** (stand_in.stet, easy.stet, arrange.stet). With `--easy`, each chord gets the stand-in that
+  the rules in "Easier shapes" pick, and stays if they pick none. A stand-in is a shape that the player
+  knows, on the chord's root. Leaving the bass aside, it adds no note except a third to a chord that had
+  none. It never adds a minor third over a major third in the bass, or the reverse. A chord that the
+  player knows is never replaced, and nor is any without `--easy`.
+- **The capo** (arrange.stet, capo.stet, main.stet). It's never above `--max-capo`, or else fret 7. No fret
+  within that limit leaves fewer unfamiliar shapes, and a tie goes to the lowest. With `--easy`, shapes are
+  counted once the stand-ins are in, and a tie goes first to the fret where the fewest are replaced.
+- **The heading** (arrange.stet). It names the keys and the capo's fret, and lists just the shapes on the
+  sheet that the player doesn't know, once each. With `--easy` it also lists each replaced shape once,
+  with its stand-in.
+- **Stars** (star.stet, arrange.stet). A star is added to just the chords whose shapes the player doesn't
+  know, and to each name in the heading's list of them. It comes straight after the name, and counts as
+  part of the chord in the rules below. Nothing else in the song changes. This doesn't cover a `*` that was
+  typed in a name, in the song or in `--knows`: that stays, even on a known chord or a stand-in.
 - **Syllables** (cell.stet). No letter or chord is lost or reordered, and each chord is paired with
-  the letter that it was written before. It has none only at the end of a line, or if the next chord
-  is on the same letter. No letter or name that's drawn has an ASCII control character.
-- **Wrapping** (layout.stet). A chord and its letter get one column of one row. A chord never touches
-  a later chord, and letters never overlap. Nothing is lost or reordered, and only a row's first
-  letter or chord can pass the page's edge. Given how much fits on a row, the place that's chosen to
-  end it is between words if it can be.
-- **Drawing** (sheet.stet). Each chord and letter is printed after just enough padding to start in
-  its column. The sheet has every row in order, with its chords directly above its words.
+  the letter that it was written before. A chord goes without a letter only at the end of a line, or if
+  the next chord is on the same one. No letter or name that's drawn has an ASCII control character.
+- **Wrapping** (layout.stet). A chord and its letter start in the same column of the same row. A chord
+  never touches a later chord, and letters never overlap. Nothing is lost or reordered, and only a row's
+  first letter or chord can pass the page's edge. It isn't proved that a word that fits stays whole, only
+  that the place that's chosen to end a row is after a space, if there's one within reach.
+- **Drawing** (sheet.stet). Each chord and letter is printed in the column that it was given. The sheet
+  has every row in order, with its chords directly above its words.
 - **Warnings** (main.stet, stray.stet). They're printed only after the whole sheet has been written,
   and only by a run that goes on to exit with 0. None has an ASCII control character.
 
 ## What's only tested
-- Which names are chords or keys, and which tones a name stands for, and so which names are the same
-  shape. So is keeping the rest of a name, such as `min7`, in the form that it was typed. A chord
-  whose name isn't recognized stays in its brackets, in the old key.
-- Guessing the key, which can be wrong for a song that changes key, avoids its home chord, or is
-  only a short loop.
+- Which names are chords or keys, what signs such as ♯ and ♭ mean, and which notes a name stands for,
+  and so which names are the same shape.
+- That the rest of a name, such as `min7`, keeps the form in which it was typed.
+- Guessing the key, which can be wrong for a song that changes key, begins or ends away from its home
+  chord, or is only a short loop.
 - The choice between a sharp and a flat for a bass that's outside the scale, and isn't the chord's
   third, fifth or seventh.
 - That columns line up on a screen. The proofs take letters and their widths from the Unicode
   library, and add the widths up. A terminal may disagree, most of all about emoji.
-- Which characters are spaces, where tabs stop, what's shown for a letter or a name that has a
-  control character, which gaps get hyphens, that a row is filled before it's wrapped and ends at the
-  chosen place, and where a long word is cut.
+- Which characters are spaces, where tabs stop, and what's shown for a letter or a name that has a
+  control character.
+- That words move apart no further than their chords need, and which gaps get hyphens.
+- That a row is filled before it's wrapped and ends at the chosen place, and where a word is cut.
 - Which brackets get a warning, and their line numbers.
 - The rest of main.stet: reading the options and the file, passing the song from each step to the
   next, which options turn stars and warnings on, messages and exit codes.
