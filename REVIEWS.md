@@ -66,3 +66,48 @@ These follow the rules as they're written, or are known limits, but could catch 
 7. **Numbered labels are shifted,** like the `[A]` in README.md's limits, and with no warning. Of a tune's
    parts `[A1]`, `[A2]`, `[B1]` and `[B2]`, a shift from G to A leaves two, and makes chords B2 and C#2 of the
    others. `[Bbb5]` is also as the limits say: `--by 2` gives B5, where a B flat chord would go to C.
+
+## 2027-01-07, of commit 792c15c
+A second look at the same code, where the review above didn't look. No new bug. Its two bugs are still there.
+
+### What was tried
+The three models were written for this review, and were run against the released program.
+- **Spelling.** 14 kinds of chord, on every root and with every bass, in all 30 keys: 65,520 chords. All but 28
+  matched the model. Those have a plain fifth in the bass under an altered one, and spell it as the fifth, as
+  in B7b5/F# in Db, which is fair. The model took either sign where README.md names none (see point 10).
+- **Row ends, hyphens and indents.** 20,000 random lines at widths from 1 to 50 matched byte for byte. A word
+  that fits was cut only after a run of chords, which is bug 1 above.
+- **Warnings.** 2,000 random songs with mixed line endings and odd spaces had the right warnings and line
+  numbers, and gave the same output with LF alone.
+- By hand: about 50 odd or mistaken command lines, names that aren't UTF-8, UTF-16 and Latin-1 songs, a full
+  disk, a closed or full standard error, non-blocking pipes, two songs in one file, and ChordPro's directives.
+  A song of 200,000 lines, each with a warning, took 3 seconds and 430 MB.
+
+### For the owner to decide
+These too follow the written rules or are known limits. The numbers go on from the list above.
+
+8. **A chord that's typed with a space after it can be wrapped away from its word.** Many songbooks are typed
+   that way. The chord belongs to the space, so here G7 ends one row and "down" starts the next, with no chord.
+   Should such a chord go to the next row with the word that follows?
+
+       $ echo '[C] Row your boat, gently [G7] down the stream' | songsheet --width 26
+       C                      G7
+        Row your boat, gently
+       down the stream
+
+9. **A song that changes key is treated as if it had one,** as are two songs in one file.
+   - If the last chorus goes up a semitone, it's misspelled even with the right `--from`. G C D G and then
+     Ab Db Eb Ab, with `--from G --to E`, ends F A# C F, where a player expects F Bb C F.
+   - The guess can take the later key. G C D G and then A D E F#m A, with `--to A`, isn't shifted at all. It
+     starts in G under "Key: A". Should the guess favour how a song begins?
+10. **A minor key's raised seventh can be spelled as a flat in the bass.** The falling line Am C/G# C/G, with
+    `--by 2`, becomes Bm D/Bb D/A, while Am/G# in the same song becomes Bm/A#. Should both have A#?
+11. **Pasted look-alikes stay in the old key with no warning,** like the names in point 2, but are harder to
+    spot: `[Аm]` and `[С]` with Cyrillic letters, `[F＃m]` with a wide sharp, and `[G–C]` with an en dash, though
+    `[G-C]` warns. So does `[Cadd(9)]`.
+12. **A song's own "Capo 2" or "Key: G" line is just words.** With `--knows`, a sheet can say "Capo: none" and,
+    three lines down, "Capo 2", and the heading's key leaves that capo out. Should there be a warning?
+13. **Two more names may be read as another shape,** as in point 6. `Em+9`, which some books write for
+    Em(add9), counts as plain Em, and so has no star. `Cadd4/2` has no third, though `Cadd2/4` keeps it.
+14. **A hyphen, a dash or a zero-width space doesn't end a word.** At `--width 16`, "well-meaning-people" is cut
+    as "well-meaning-peo" and "ple". Thai that marks its words with zero-width spaces is cut in mid-word too.
