@@ -1,10 +1,7 @@
 # Notes
 
 ## Open questions
-- What should `--mark` do with a name that has a footnote star of its own, such as `[G*]`? A known chord
-  should have no star (rule 11), but a chord's name never changes (rule 4). For now rule 4 wins: a known
-  G* is still shown as `G*`, which looks marked, and an unfamiliar one as `G**`. A name in `--knows` or in
-  the heading keeps its own star too.
+None.
 
 ## Rules that always hold
 1. Each chord starts above its own syllable, even after the line is wrapped.
@@ -64,4 +61,6 @@
 - A bass is a third above its root by its pitch, however it's spelled, so Asus2/Db takes A too.
 - The star from `--mark` follows the whole name, as in D/F#*, and counts as part of its chord when the
   words are spaced and wrapped.
+- A star that's typed in a name is part of that name, in the song and in `--knows`. It stays on a known
+  chord, on a stand-in and in the heading, and `--mark` adds its own after it.
 - There's a heading only with `--to`, `--by` or `--knows`, and a song with no chords needs `--from` too.

@@ -105,12 +105,17 @@ that fails prints only its error.
 - A warning is a guess. The label `[Part A]` gets one, while `[Co]` and `[am]` stay in the old key
   without one.
 - The key is guessed from the chords, and a short loop can mislead the guess: Gmaj7 Cmaj7 is taken to
-  be in C, so `--to` shifts it by the wrong amount. Check the heading, and give `--from` if it's wrong.
+  be in C, so `--to` shifts it by the wrong amount. A wrong guess also spoils the spelling under `--by`.
+  Check the heading, and give `--from` if it's wrong.
+- A song that changes key is shifted and spelled as if it had one key.
+- A song's own "Capo 2" line is just words.
+- A hyphen doesn't end a word, so a long hyphenated word is cut like any other.
 - A shift can't turn a minor song into a major one, or back. For a minor song, `--to D` is refused:
   write `--to Dm`.
 - Knowing D doesn't cover D7 or D/F#. List each shape in `--knows`, or give `--easy` to play D for them.
 - A name may have a footnote star of its own, as in `[G*]`, and `--mark` leaves it there. So a known G*
-  looks marked, and an unfamiliar one is shown as `G**`.
+  looks marked, and an unfamiliar one is shown as `G**`. Leave the stars off when copying names from the
+  heading into `--knows`.
 - `[A]` is a chord even when it's alone on a line, so write such a label without brackets.
 - `Bbb5` is a power chord on B double flat, and `Ebb9` is on E double flat. For a flat fifth or ninth,
   write `Bb(b5)` or `Eb(b9)`.

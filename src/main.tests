@@ -558,7 +558,6 @@ test "every spelling of an unfamiliar shape has a star, and a label has none" wi
   })
 }
 
-// This is the open question in NOTES.md.
 test "a name keeps a footnote star of its own under --mark" with scenarios {
   with_tool(() => {
     expect run_command(
