@@ -75,6 +75,13 @@ test "--width wraps the sheet" with scenarios {
   })
 }
 
+test "a run of chords is broken to keep its word whole" with scenarios {
+  with_tool(() => {
+    expect run_command("--width 24", input: "[G][Em][Cmaj7][Dsus4][D]A[G]mazing grace\n")
+      == printed(["G Em Cmaj7 Dsus4", "D G", "A-mazing grace"])
+  })
+}
+
 test "--to and --by shift the song" with scenarios {
   with_tool(() => {
     expected = printed([
