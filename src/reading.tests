@@ -153,8 +153,74 @@ fn expect_words(marks: [Mark], letters: [Letter]) -> List<Mark> {
   found
 }
 
+// A chord's name or a letter, with the row of words that it's printed in or above, or else a space.
+type Role = chord | letter | space
+data Item { role: Role, columns: Int, row: Int? = none }
+
+// Returns the items of each line, as they were typed.
+fn find_items(lines: [List<Piece>], letters: [Mark], chords: [Mark]) -> List<List<Item>> {
+  var found = List<List<Item>>(), letter_count = 0, chord_count = 0
+  for pieces in lines {
+    var items = List<Item>()
+    for piece in pieces {
+      if piece.is_chord {
+        mark = chords[chord_count]
+        items.push(Item { role: :chord, columns: columns_of(mark.text), row: mark.row + 1 })
+        chord_count += 1
+      } else if is_gap(piece) {
+        column = items.filter(item => item.role is not :chord).sum(item => item.columns)
+        columns = if piece is :tab { 8 - column % 8 } else if piece is :space { 1 } else { 2 }
+        items.push(Item { role: :space, columns })
+      } else {
+        for _ in letters_of(piece.text) {
+          mark = letters[letter_count]
+          items.push(Item { role: :letter, columns: columns_of(mark.text), row: mark.row })
+          letter_count += 1
+        }
+      }
+    }
+
+    found.push(items)
+  }
+
+  found
+}
+
+// How wide the items are on a row by themselves.
+fn columns_needed(items: [Item]) -> Int {
+  var column = 0, next_chord = 0
+  for item in items {
+    if item.role is :chord {
+      column = max(column, next_chord)
+      next_chord = column + item.columns + 1
+    } else {
+      column += item.columns
+    }
+  }
+
+  max(column, next_chord - 1)
+}
+
+fn expect_on_one_row_if_they_fit(items: [Item], page_width: Int) {
+  rows = items.filter_map(item => item.row)
+  if columns_needed(items) <= page_width { expect rows.min() == rows.max() }
+}
+
+// Expects each word to be whole, if it fits the page with its own chords.
+fn expect_kept_together(line: [Item], page_width: Int) {
+  var start = 0
+  for spaceless in line.split_where(item => item.role is :space) {
+    if spaceless.find_where(item => item.role is :letter) is some(first)
+        and spaceless.find_last_where(item => item.role is :letter) is some(last) {
+      expect_on_one_row_if_they_fit(line[start + max(first - 1, 0)..start + last + 1], page_width)
+    }
+
+    start += spaceless.size + 1
+  }
+}
+
 // Expects the sheet to fit the page, and to have the song's words with a chord wherever the song
-// has one. Returns the names of those chords.
+// has one, and no word cut that fits. Returns the names of those chords.
 pub fn expect_singable(sheet: [Str], lines: [List<Piece>], page_width: Int) -> List<Text> {
   (letters, cues) = read_song(lines)
   (marks, chords) = read_marks(sheet)
@@ -163,6 +229,8 @@ pub fn expect_singable(sheet: [Str], lines: [List<Piece>], page_width: Int) -> L
     letters_before: sung.count(mark => (mark.row, mark.column) < (chord.row + 1, chord.column)),
     has_syllable: sung.any(mark => (mark.row, mark.column) == (chord.row + 1, chord.column)),
   })
+
+  for line in find_items(lines, sung, chords) { expect_kept_together(line, page_width) }
 
   names = chords.map(chord => chord.text)
   for line in sheet {

@@ -119,6 +119,14 @@ test "any three pieces are read back, above a line of plain words" {
   }
 }
 
+test "any six chords, syllables and spaces are read back, wherever the page ends" {
+  pieces: [Piece; 4] = [:short_chord, :long_chord, :syllable, :space]
+  for code in 0..4.pow(6) {
+    line = List.filled_by(6, at => pieces[code / 4.pow(at) % 4])
+    for width in [4, 7, 8, 10, 13] { expect_read_back([line], width) }
+  }
+}
+
 // A tab, and all of Unicode's spaces but the Ogham mark, which is seen, and those that forbid a
 // break.
 fn word_gaps() -> List<Char> {
