@@ -23,6 +23,7 @@ None.
 11. With `--mark`, a star is added to a chord on the sheet just when its shape is listed as unfamiliar,
     and to each name in that list. Nothing else gets one, and nothing does without `--mark`.
 12. The key, the capo, the stand-ins and the warnings are the same with or without `--mark`.
+13. A word that fits on a row with its own chords is never cut.
 
 ## Other rules
 - A bracket holds one chord, with a capital root and bass.
@@ -32,6 +33,8 @@ None.
   hyphens, except in wide scripts such as Chinese and Korean.
 - Rows end between words. A word that's wider than the page is cut where a chord starts, or else at
   the edge. An indent is kept on a line's first row, if the first word fits after it.
+- Where a run of chords and its word don't fit on one row, the run is broken, and its last chord goes
+  with the word.
 - An em, thin or Japanese space ends a word, and is printed as one or two plain spaces. A no-break
   space doesn't end one.
 - A row of chords with no words gets an empty line below it if words with no chords come next.

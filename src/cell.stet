@@ -72,6 +72,10 @@ pub spec data Span { start: Int, end: Int }
 
 pub fn Cell.is_space(self) -> Bool { @letter.text == " " }
 
+pub fn Cell.is_chord_alone(self) -> Bool { @letter.text.is_empty() }
+
+pub fn Cell.is_letter(self) -> Bool { not @is_space() and not @is_chord_alone() }
+
 pub fn Cell.is_blank(self) -> Bool { @is_space() and @chord is none }
 
 pub fn Cell.width(self) -> Size { max(@letter.width, @chord?.width else 0) }

@@ -69,30 +69,56 @@ spec fn starts_word(cells: [Cell], at: Int) -> Bool {
     and (cells[at].letter.text != " " or cells[at].chord is not none)
 }
 
-// Returns how many of the cells go on a row that has room for `room` of them. It ends between words
-// if it can. A word that's too long for a row is cut where a chord starts, or else at the edge.
-fn row_size(cells: [Cell], room: Size) -> Size {
-  require 1 <= room <= cells.size
-  claim 1 <= result <= room
-  claim if room == cells.size { result == room }
+// Whether there's a space or the line's start before the cell, or before its run of chords.
+fn follows_gap(cells: [Cell], at: Size) -> Bool {
+  before = cells[..at].last_where(cell => not cell.is_chord_alone()) else return true
+  before.is_space()
+}
+
+// Returns the position after the last letter of the word that starts at `first`.
+fn word_end(cells: [Cell], first: Size) -> Size {
+  var end = first
+  for at in first..cells.size {
+    if cells[at].is_space() { break }
+    if cells[at].is_letter() { end = at + 1 }
+  }
+
+  end
+}
+
+// Returns where the row that begins at `start` ends, given that there's room for the cells before
+// `limit`. It ends between words if it can. A word that's too long for a row is cut where a chord
+// starts, or else at the edge.
+fn row_end(cells: [Cell], start: Size, limit: Size) -> Size {
+  require start < limit <= cells.size
+  claim start < result <= limit
+  claim if limit == cells.size { result == limit }
 
   // A row ends at the last word that could start the next one, if there's any.
-  claim if room < cells.size {
-    every at in 1..room + 1 {
+  claim if limit < cells.size {
+    every at in start + 1..limit + 1 {
       if starts_word(cells, at) { at <= result and starts_word(cells, result) }
     }
   }
 
-  if room == cells.size { return room }
-  for at in reverse 1..room + 1 {
+  if limit == cells.size { return limit }
+  for at in reverse start + 1..limit + 1 {
     if cells[at - 1].is_space() and not cells[at].is_blank() { return at }
   }
 
-  for at in reverse 1..room + 1 {
+  // A run of chords that leaves no room for its word is broken, and its last chord goes with it.
+  if cells[start..limit].find_where(cell => not cell.is_chord_alone()) is some(alone)
+      and alone > 0
+      and follows_gap(cells, start)
+      and limit < word_end(cells, start + alone) {
+    return start + alone
+  }
+
+  for at in reverse start + 1..limit + 1 {
     if cells[at].chord is not none { return at }
   }
 
-  room
+  limit
 }
 
 pub fn wrap(cells: [Cell], page_width: PageWidth) -> List<Row> {
@@ -103,11 +129,10 @@ pub fn wrap(cells: [Cell], page_width: PageWidth) -> List<Row> {
 
   var rows = List<Row>(), start = 0
   while start < cells.size {
-    rest = cells[start..]
-    columns = place(rest, page_width)
-    size = row_size(rest, columns.size)
-    rows.push(Row { cells: rest[..size], columns: columns[..size] })
-    start += size
+    columns = place(cells[start..], page_width)
+    end = row_end(cells, start, limit: start + columns.size)
+    rows.push(Row { cells: cells[start..end], columns: columns[..end - start] })
+    start = end
   }
 
   rows

@@ -85,6 +85,13 @@ test "a word that's wider than the page is cut at a chord, or else at the edge" 
   expect drawn("さくら", 5) == ["さく", "ら"]
 }
 
+test "a run of chords is broken only if there's no room for it and its word" {
+  expect drawn("so [Am][C]a[G]men", 9) == ["so", "Am C G", "   a-men"]
+  expect drawn("so [Am][C]a[G]men", 7) == ["so", "Am", "C G", "a-men"]
+  expect drawn("[Am][C]amen[Gmaj7] so", 8) == ["Am C", "   amen", "Gmaj7", " so"]
+  expect drawn("[Am][C]halle[G]lujah", 8) == ["Am", "C", "halle", "G", "lujah"]
+}
+
 test "a chord that's wider than the page is printed whole" {
   expect drawn("[Cmaj7]a [G]b", 2) == ["Cmaj7", "a", "G", "b"]
 }
