@@ -75,6 +75,21 @@ test "--width wraps the sheet" with scenarios {
   })
 }
 
+test "a chord that's typed before a space wraps with the next word" with scenarios {
+  with_tool(() => {
+    expect run_command("--width 26", input: "[C] Row your boat, gently [G7] down the stream\n")
+      == printed(["C", " Row your boat, gently", "G7", " down the stream"])
+    input = "Row your [C] [G] gently on\nRow your boat[G] gently\n"
+      + "Row your boat [G] [C]gently\n[G] unquestionablest\n"
+    expect run_command("--width 16", input) == printed(
+      ["         C", "Row your", "G", " gently on"]
+        + ["             G", "Row your boat", "gently"]
+        + ["              G", "Row your boat", "C", "gently"]
+        + ["G", "", "unquestionablest"]
+    )
+  })
+}
+
 test "a run of chords is broken to keep its word whole" with scenarios {
   with_tool(() => {
     expect run_command("--width 24", input: "[G][Em][Cmaj7][Dsus4][D]A[G]mazing grace\n")
