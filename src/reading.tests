@@ -206,13 +206,21 @@ fn expect_on_one_row_if_they_fit(items: [Item], page_width: Int) {
   if columns_needed(items) <= page_width { expect rows.min() == rows.max() }
 }
 
-// Expects each word to be whole, if it fits the page with its own chords.
+// Expects each word to be whole, if it fits the page with its own chords, and to share its row with
+// a chord that stands by itself before it, if the two fit.
 fn expect_kept_together(line: [Item], page_width: Int) {
-  var start = 0
+  var start = 0, lone_chord: Int? = none
   for spaceless in line.split_where(item => item.role is :space) {
     if spaceless.find_where(item => item.role is :letter) is some(first)
         and spaceless.find_last_where(item => item.role is :letter) is some(last) {
       expect_on_one_row_if_they_fit(line[start + max(first - 1, 0)..start + last + 1], page_width)
+      if first == 0 and lone_chord is some(at) {
+        expect_on_one_row_if_they_fit(line[at..start + last + 1], page_width)
+      }
+
+      lone_chord = none
+    } else if not spaceless.is_empty() {
+      lone_chord = start + spaceless.size - 1
     }
 
     start += spaceless.size + 1
@@ -220,7 +228,7 @@ fn expect_kept_together(line: [Item], page_width: Int) {
 }
 
 // Expects the sheet to fit the page, and to have the song's words with a chord wherever the song
-// has one, and no word cut that fits. Returns the names of those chords.
+// has one, and to part nothing that belongs on one row. Returns the names of those chords.
 pub fn expect_singable(sheet: [Str], lines: [List<Piece>], page_width: Int) -> List<Text> {
   (letters, cues) = read_song(lines)
   (marks, chords) = read_marks(sheet)
