@@ -24,6 +24,9 @@ None.
     and to each name in that list. Nothing else gets one, and nothing does without `--mark`.
 12. The key, the capo, the stand-ins and the warnings are the same with or without `--mark`.
 13. A word that fits on a row with its own chords is never cut.
+14. A chord with a space or the line's start before it (or before its run), and spaces and then a word
+    after it, shares that word's row whenever the chord, the spaces and the word fit on a row by
+    themselves. This doesn't apply if the word has a chord on its first letter.
 
 ## Other rules
 - A bracket holds one chord, with a capital root and bass.

@@ -43,6 +43,9 @@ It reads chords such as `F#m7b5`, `E♭maj9`, `C6/9`, `A7sus4`, `C7(b9,#11)`, `E
 isn't shifted. It exits with 1 if the song can't be read or the sheet can't be written, and with 2
 for a mistake in the options.
 
+A chord that's typed with spaces around it, as in `gently [G7] down`, is set above the space after it.
+It wraps with the next word if the two fit on a row, unless that word starts with a chord of its own.
+
 A line ends with LF, CR LF, CR, U+2028 or U+2029, and a song may mix them.
 
 ## Easier shapes

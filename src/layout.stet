@@ -75,21 +75,36 @@ fn follows_gap(cells: [Cell], at: Size) -> Bool {
   before.is_space()
 }
 
-// Returns the position after the last letter of the word that starts at `first`.
-fn word_end(cells: [Cell], first: Size) -> Size {
-  var end = first
-  for at in first..cells.size {
-    if cells[at].is_space() { break }
+// Returns the position after the last letter of the next word, from `start` on.
+fn word_end(cells: [Cell], start: Size) -> Size {
+  var end = start
+  for at in start..cells.size {
+    if cells[at].is_space() and end > start { break }
     if cells[at].is_letter() { end = at + 1 }
   }
 
   end
 }
 
+// A lead-in is a chord that stands by itself before a word that doesn't start with one, as in
+// "gently [G] down". Returns the position of the one for the word that starts at `first`.
+fn lead_in(cells: [Cell], first: Size) -> Size? {
+  if cells[first].chord is not none { return none }
+  at = try cells[..first].find_last_where(cell => not cell.is_blank())
+  if cells[at].is_space() and follows_gap(cells, at) { at } else { none }
+}
+
+// Whether the word that starts at `first` has a lead-in, and the two fit on a row by themselves.
+fn stays_with_lead_in(cells: [Cell], first: Size, page_width: PageWidth) -> Bool {
+  start = lead_in(cells, first) else return false
+  together = cells[start..word_end(cells, first)]
+  place(together, page_width).size == together.size
+}
+
 // Returns where the row that begins at `start` ends, given that there's room for the cells before
 // `limit`. It ends between words if it can. A word that's too long for a row is cut where a chord
 // starts, or else at the edge.
-fn row_end(cells: [Cell], start: Size, limit: Size) -> Size {
+fn row_end(cells: [Cell], start: Size, limit: Size, page_width: PageWidth) -> Size {
   require start < limit <= cells.size
   claim start < result <= limit
   claim if limit == cells.size { result == limit }
@@ -97,13 +112,16 @@ fn row_end(cells: [Cell], start: Size, limit: Size) -> Size {
   // A row ends at the last word that could start the next one, if there's any.
   claim if limit < cells.size {
     every at in start + 1..limit + 1 {
-      if starts_word(cells, at) { at <= result and starts_word(cells, result) }
+      if starts_word(cells, at) and not stays_with_lead_in(cells, at, page_width) {
+        at <= result and starts_word(cells, result)
+      }
     }
   }
 
   if limit == cells.size { return limit }
   for at in reverse start + 1..limit + 1 {
-    if cells[at - 1].is_space() and not cells[at].is_blank() { return at }
+    is_between_words = cells[at - 1].is_space() and not cells[at].is_blank()
+    if is_between_words and not stays_with_lead_in(cells, at, page_width) { return at }
   }
 
   // A run of chords that leaves no room for its word is broken, and its last chord goes with it.
@@ -130,7 +148,7 @@ pub fn wrap(cells: [Cell], page_width: PageWidth) -> List<Row> {
   var rows = List<Row>(), start = 0
   while start < cells.size {
     columns = place(cells[start..], page_width)
-    end = row_end(cells, start, limit: start + columns.size)
+    end = row_end(cells, start, limit: start + columns.size, page_width)
     rows.push(Row { cells: cells[start..end], columns: columns[..end - start] })
     start = end
   }

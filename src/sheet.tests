@@ -92,6 +92,14 @@ test "a run of chords is broken only if there's no room for it and its word" {
   expect drawn("[Am][C]halle[G]lujah", 8) == ["Am", "C", "halle", "G", "lujah"]
 }
 
+test "a chord before a space takes its whole run to the next row, if there's room" {
+  expect drawn("so [Am][C] amen", 8) == ["so", "Am C", "    amen"]
+  expect drawn("so [Am][C] amen", 7) == ["so", "Am", "C", " amen"]
+  expect drawn("so [C]   amen", 7) == ["so", "C", "   amen"]
+  expect drawn("so [C]   amen", 6) == ["   C", "so", "amen"]
+  expect drawn("[C] amen[Gmaj7] so", 6) == ["C", " amen", "Gmaj7", " so"]
+}
+
 test "a chord that's wider than the page is printed whole" {
   expect drawn("[Cmaj7]a [G]b", 2) == ["Cmaj7", "a", "G", "b"]
 }
