@@ -400,6 +400,32 @@ test "a third in the bass picks the stand-in for a chord that has none" with sce
   })
 }
 
+test "a name that says minor picks the stand-in for its shape" with scenarios {
+  with_tool(() => {
+    options = "--from Am --easy --max-capo 0"
+    input = "[Am]One [Em7sus4]two [Em7]three [Esus2]four\n"
+    expect run_command("{options} --knows Am,Em,E", input) == printed([
+      "Key: Am",
+      "Capo: none",
+      "Unfamiliar shapes: none",
+      "Easier shapes: Em for Em7sus4, Em for Em7, E for Esus2",
+      "",
+      "Am  Em  Em    E",
+      "One two three four",
+    ])
+    mixed = "[E7sus4]One [Em7sus4]two [Em7sus4/G#]three [Gminsus2]four\n"
+    expect run_command("{options} --knows Em,E,G --mark", input: mixed) == printed([
+      "Key: Am",
+      "Capo: none",
+      "Unfamiliar shapes: Gminsus2*",
+      "Easier shapes: Em for E7sus4, E for Em7sus4/G#",
+      "",
+      "Em  Em  E     Gminsus2*",
+      "One two three four",
+    ])
+  })
+}
+
 test "the capo is chosen with the stand-ins in" with scenarios {
   with_tool(() => {
     options = "--from D --to Bb --knows G,C,D,Em,Am,A7 --easy --width 32"
