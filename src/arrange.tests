@@ -61,3 +61,32 @@ test "the advice matches a search of every fret" (
   expect chord.parse_list(shown).map(chord.shape_of)
     == shapes(chords.map(played => played.up(Int(semitones) - fret)))
 }
+
+// Returns the last chord on the sheet, for a player who knows every major and minor chord.
+fn last_eased(names: Str, key: Key, semitones: Int) -> Chord {
+  known = chord.parse_list(sharp_names.map(root => "{root} {root}m").join(" "))
+  player = Player(known, max_fret: 7, wants_stand_ins: true)
+  written = song.parse(names.words().map(name => "[{name}]la").join("\n"))
+  arranged = arrange(written, Request { from: key, shift: :by_semitones(semitones), player })
+    else panic("the song has a chord")
+  arranged.song.chords().last() else panic("the song has a chord")
+}
+
+test "a shape that's named as minor is played as minor, unless its bass is the major third" (
+  root: Step,
+  key: Key,
+  semitones: i8,
+) {
+  for minor in ["m", "mi", "min", "Min", "-", "–"] {
+    for rest in ["sus2", "7sus4", "9sus", "13sus4", "(no3)", "6(omit3)", "(maj7)sus4", "add9sus4"] {
+      for step in [0, 3, 4, 7] {
+        ending = "{rest}/{sharp_names[(root + step) % 12]}"
+        named = "{sharp_names[root]}{minor}{ending}"
+        unnamed = "{sharp_names[root]}{ending}"
+        for names in [named, "{named} {unnamed}", "{unnamed} {named}"] {
+          expect last_eased(names, key, semitones).quality == if step == 4 { "" } else { "m" }
+        }
+      }
+    }
+  }
+}

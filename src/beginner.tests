@@ -19,6 +19,8 @@ pub table Form    | suffix: Str | kind: Kind  | notes: [Int] {
   power           | "5"         | :no_third   | [0, 7]
   suspended       | "sus4"      | :no_third   | [0, 5, 7]
   suspended_7     | "7sus4"     | :no_third   | [0, 5, 7, 10]
+  minor_suspended | "m7sus4"    | :no_third   | [0, 5, 7, 10]
+  minor_power     | "-(no3)"    | :no_third   | [0, 7]
   no_fifth        | "sus4(no5)" | :no_third   | [0, 5]
 }
 
@@ -50,6 +52,15 @@ pub fn Grip.up(self, semitones: Int) -> Grip {
   Grip { ..self, root: (@root + semitones).floor_mod(12) }
 }
 
+// Whether one of the grips has this one's shape, under any name.
+pub fn Grip.is_among(self, grips: [Grip]) -> Bool {
+  grips.any(grip => grip.root == @root and grip.form.notes == @form.notes and grip.bass == @bass)
+}
+
+fn Grip.says_minor(self) -> Bool {
+  @form.suffix.starts_with("m") or @form.suffix.starts_with("-")
+}
+
 fn Grip.may_replace(self, chord: Grip) -> Bool {
   @root == chord.root
     and (@bass == chord.bass or @bass is :on_root)
@@ -57,9 +68,9 @@ fn Grip.may_replace(self, chord: Grip) -> Bool {
     and @form.notes.all(step => chord.form.notes.has(step))
 }
 
-// Returns what the player is shown for a chord, in the key that's played.
-pub fn Grip.eased(self, known: [Grip], key: Scale) -> Grip {
-  if known.has(self) { return self }
+// Returns what the player is shown for a chord of the song, in the key that's played.
+pub fn Grip.eased(self, song: [Grip], known: [Grip], key: Scale) -> Grip {
+  if @is_among(known) { return self }
   for size in reverse 1..=12 {
     for bass in [@bass, :on_root] {
       for grip in known {
@@ -76,6 +87,7 @@ pub fn Grip.eased(self, known: [Grip], key: Scale) -> Grip {
   is_major = match @bass {
     :on_major_third => true
     :on_minor_third => false
+    :on_root | :on_seventh if @is_among(song.filter(grip => grip.says_minor())) => false
     :on_root | :on_seventh => scale.has((step + 4) % 12) or step == 7
   }
 
@@ -88,11 +100,12 @@ pub data Advice { shown: List<Grip>, unfamiliar: List<Grip>, swaps: List<(Grip, 
 
 pub fn advice_for(played: [Grip], known: [Grip], key: Scale) -> Advice {
   var advice = Advice { shown: [], unfamiliar: [], swaps: [] }
-  for chord in played {
-    shown = chord.eased(known, key)
+  for at, chord in played {
+    shown = chord.eased(played, known, key)
     advice.shown.push(shown)
-    if not known.has(shown) { advice.unfamiliar.push_unique(shown) }
-    if shown != chord { advice.swaps.push_unique((shown, chord)) }
+    if chord.is_among(played[..at]) { continue }
+    if not shown.is_among(known) { advice.unfamiliar.push(shown) }
+    if shown != chord { advice.swaps.push((shown, chord)) }
   }
 
   advice

@@ -777,8 +777,12 @@ test "with --easy, the capo, the heading, the chords and any stars match a slow 
       run = run_command("{options} {option}", input)
       expect (run.exit_code, run.stderr) == (0, "")
       unfamiliar = advice.unfamiliar.map(grip => grip.name() + star)
-      shown =
-        advice.shown.map(grip => if known.has(grip) { grip.name() } else { grip.name() + star })
+      shown = advice.shown.map(grip => if grip.is_among(known) {
+        grip.name()
+      } else {
+        grip.name() + star
+      })
+
       expect beginner.with_sharps(run.stdout).lines()[1..].join("\n")
         == [
           if fret == 0 { "Capo: none" } else { "Capo: fret {fret} (play in {played_in})" },
