@@ -27,6 +27,8 @@ None.
 14. A chord with a space or the line's start before it (or before its run), and spaces and then a word
     after it, shares that word's row whenever the chord, the spaces and the word fit on a row by
     themselves. This doesn't apply if the word has a chord on its first letter.
+15. A chord that's named as minor never gets a major stand-in, unless its bass is the major third.
+    One shape has one stand-in throughout a song, whatever its names.
 
 ## Other rules
 - A bracket holds one chord, with a capital root and bass.
@@ -64,6 +66,7 @@ None.
   F#b5 is shown as F#(b5). A bass on the root counts as none, so G/G may stand in wherever G may.
 - Where chords stay as written, each stand-in follows its own chord, so A#7 and Bb7 become A# and Bb.
   The heading has the first.
+- A `-` after the root says minor, except in C-5, which is C(b5).
 - A bass is a third above its root by its pitch, however it's spelled, so Asus2/Db takes A too.
 - The star from `--mark` follows the whole name, as in D/F#*, and counts as part of its chord when the
   words are spaced and wrapped.

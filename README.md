@@ -69,9 +69,10 @@ These rules apply to each chord as it would be shown, after any shift and behind
   bass, and then to the first in `--knows`.
 - If there's none, a chord with a plain fifth and no third, such as Dsus4 or A5, takes the plain major or
   minor chord on its root, if the player knows that very chord. A bass that's a major or minor third above
-  the root decides which, so Asus2/C# takes A, and Gsus4/Bb takes Gm. Otherwise it's the major one if its
-  third is in the scale of the key that's played (the natural one, in a minor key), or if the root is that
-  key's fifth.
+  the root decides which, so Asus2/C# takes A, and Gsus4/Bb takes Gm. Failing that, a name that says minor
+  (by `m`, `mi`, `min` or `-` after the root) decides, so Em7sus4 takes Em. One shape has one stand-in, so
+  E7sus4 takes Em too if the song has Em7sus4 anywhere. Otherwise it's the major one if its third is in the
+  scale of the key that's played (the natural one, in a minor key), or if the root is that key's fifth.
 - A chord with no stand-in stays whole, and is listed as unfamiliar.
 
 A stand-in's root and bass are spelled like the sheet's other chords, and the rest of its name is as in

@@ -1,11 +1,11 @@
 // Puts a whole song in the key that its leader asked for, and in the shapes that suit its player.
 import ./capo { Fret, Player }
-import ./chord { Chord, shape_of }
+import ./chord { Chord, Shape, shape_of }
 import ./easy { Swap }
 import ./guess
 import ./key { Key }
 import ./song { Change, Line, Song, chords_in }
-import ./stand_in
+import ./stand_in { Context }
 import ./star
 import ./transpose
 
@@ -48,10 +48,10 @@ spec fn is_moved_or_eased(
   chord: Chord,
   semitones: Int,
   player: Player,
-  key: Key,
+  context: Context,
 ) -> Bool {
   moved = capo.lowered(shape_of(chord), -semitones)
-  if stand_in.is_replaced(moved, player.known, key) {
+  if stand_in.is_replaced(moved, player.known, context) {
     not player.known.has(moved)
       and player.known.has(shape_of(shown))
       and stand_in.is_safe_for(shape_of(shown), moved)
@@ -65,14 +65,14 @@ spec fn line_is_moved_or_eased(
   line: Line,
   semitones: Int,
   player: Player,
-  key: Key,
+  context: Context,
 ) -> Bool {
   shown.lyric == line.lyric
     and shown.changes.size == line.changes.size
     and every at, change in line.changes {
       shown.changes[at].at == change.at
         and shown.changes[at].is_starred == change.is_starred
-        and is_moved_or_eased(shown.changes[at].chord, change.chord, semitones, player, key)
+        and is_moved_or_eased(shown.changes[at].chord, change.chord, semitones, player, context)
     }
 }
 
@@ -81,10 +81,10 @@ spec fn song_is_moved_or_eased(
   song: Song,
   semitones: Int,
   player: Player,
-  key: Key,
+  context: Context,
 ) -> Bool {
   shown.lines.size == song.lines.size and every at, line in song.lines {
-    line_is_moved_or_eased(shown.lines[at], line, semitones, player, key)
+    line_is_moved_or_eased(shown.lines[at], line, semitones, player, context)
   }
 }
 
@@ -132,10 +132,14 @@ fn target_key(old_key: Key, shift: Shift) -> Key {
   }
 }
 
-fn with_capo(take sounding: Arrangement, player: Player) -> Arrangement {
+fn with_capo(take sounding: Arrangement, player: Player, minor_shapes: Set<Shape>) -> Arrangement {
   claim result.key == old sounding.key and result.old_key == old sounding.old_key
   claim result.capo is some(advice)
-    and advice.fret == capo.best_fret((old sounding).song.chords(), result.key, player)
+    and advice.fret == capo.best_fret(
+      (old sounding).song.chords(),
+      Context { key: result.key, minor_shapes },
+      player,
+    )
     and song_has_moved(result.song, (old sounding).song, -advice.fret)
   claim result.capo is some(advice)
     and advice.key == result.key.shifted(-advice.fret)
@@ -146,12 +150,18 @@ fn with_capo(take sounding: Arrangement, player: Player) -> Arrangement {
     }
 
   claim result.capo is some(advice)
-    and capo.is_best(advice.fret, chords_in(old sounding.song.lines), result.key, player, 0)
+    and capo.is_best(
+      advice.fret,
+      chords_in(old sounding.song.lines),
+      Context { key: result.key, minor_shapes },
+      player,
+      0,
+    )
     and advice.swaps is none
     and advice.unfamiliar == capo.to_learn(chords_in(result.song.lines), player.known, 0)
     and capo.lists_unknown(advice.unfamiliar, chords_in(result.song.lines), player.known)
 
-  fret = capo.best_fret(sounding.song.chords(), sounding.key, player)
+  fret = capo.best_fret(sounding.song.chords(), Context { key: sounding.key, minor_shapes }, player)
   key = sounding.key.shifted(-fret)
   spec heard = sounding
   song = if fret == 0 { sounding.song } else { shift_song(sounding.song, sounding.key, key) }
@@ -167,22 +177,38 @@ fn with_capo(take sounding: Arrangement, player: Player) -> Arrangement {
   }
 }
 
-fn with_stand_ins(arranged: Arrangement, player: Player, is_shifted: Bool) -> Arrangement {
+fn with_stand_ins(
+  arranged: Arrangement,
+  player: Player,
+  minor_shapes: Set<Shape>,
+  is_shifted: Bool,
+) -> Arrangement {
   claim result.key == arranged.key and result.old_key == arranged.old_key
   claim arranged.capo is some(before)
     and result.capo is some(after)
     and after.fret == before.fret
     and after.key == before.key
-    and easy.is_eased(result.song, arranged.song, player, before.key, is_shifted or before.fret > 0)
+    and easy.is_eased(
+      result.song,
+      arranged.song,
+      player,
+      Context { key: before.key, minor_shapes },
+      is_shifted or before.fret > 0,
+    )
     and after.unfamiliar == capo.to_learn(chords_in(result.song.lines), player.known, 0)
     and capo.lists_unknown(after.unfamiliar, chords_in(result.song.lines), player.known)
-    and after.swaps
-      == easy.swaps(before.unfamiliar, player, before.key, is_shifted or before.fret > 0)
+    and after.swaps == easy.swaps(
+      before.unfamiliar,
+      player,
+      Context { key: before.key, minor_shapes },
+      is_shifted or before.fret > 0,
+    )
 
   advice = arranged.capo else panic("the capo is placed first")
   is_respelled = is_shifted or advice.fret > 0
-  song = easy.ease(arranged.song, player, advice.key, is_respelled)
-  swaps = easy.swaps(advice.unfamiliar, player, advice.key, is_respelled)
+  context = Context { key: advice.key, minor_shapes }
+  song = easy.ease(arranged.song, player, context, is_respelled)
+  swaps = easy.swaps(advice.unfamiliar, player, context, is_respelled)
   Arrangement {
     song,
     old_key: arranged.old_key,
@@ -203,13 +229,9 @@ pub fn arrange(song: Song, request: Request) -> Arrangement? {
     fret = arranged.capo?.fret else 0
     semitones = distance(arranged.old_key, arranged.key) - fret
     if request.player is some(player) and player.wants_stand_ins {
-      song_is_moved_or_eased(
-        arranged.song,
-        song,
-        semitones,
-        player,
-        arranged.capo?.key else arranged.key,
-      )
+      minor_shapes = stand_in.minor_shapes_in(song, arranged.old_key)
+      context = Context { key: arranged.capo?.key else arranged.key, minor_shapes }
+      song_is_moved_or_eased(arranged.song, song, semitones, player, context)
     } else {
       song_has_moved(arranged.song, song, semitones)
     }
@@ -233,7 +255,9 @@ pub fn arrange(song: Song, request: Request) -> Arrangement? {
   claim if succeeds and result is some(arranged) {
     if request.shift is none and (arranged.capo?.fret else 0) == 0 {
       if request.player is some(player) and player.wants_stand_ins {
-        easy.is_eased(arranged.song, song, player, arranged.key, is_respelled: false)
+        minor_shapes = stand_in.minor_shapes_in(song, arranged.old_key)
+        context = Context { key: arranged.key, minor_shapes }
+        easy.is_eased(arranged.song, song, player, context, is_respelled: false)
       } else {
         identical(arranged.song, song)
       }
@@ -257,12 +281,23 @@ pub fn arrange(song: Song, request: Request) -> Arrangement? {
   claim if succeeds and result is some(arranged) and request.player is some(player) {
     written = chords_in(song.lines)
     shift = distance(arranged.old_key, arranged.key)
+    minor_shapes = stand_in.minor_shapes_in(song, arranged.old_key)
     arranged.capo is some(advice)
-      and capo.is_best(advice.fret, written, arranged.key, player, shift)
+      and capo.is_best(
+        advice.fret,
+        written,
+        Context { key: arranged.key, minor_shapes },
+        player,
+        shift,
+      )
       and capo.lists_unknown(advice.unfamiliar, chords_in(arranged.song.lines), player.known)
       and (advice.swaps is not none) == player.wants_stand_ins
-      and (advice.unfamiliar.size, advice.swaps?.size else 0)
-        == capo.burden(written, player, advice.key, advice.fret - shift)
+      and (advice.unfamiliar.size, advice.swaps?.size else 0) == capo.burden(
+        written,
+        player,
+        Context { key: advice.key, minor_shapes },
+        advice.fret - shift,
+      )
   }
 
   // A request is never ignored, and only a key in the other mode is refused.
@@ -291,19 +326,21 @@ pub fn arrange(song: Song, request: Request) -> Arrangement? {
 
   player = request.player else return sounding
   spec heard = sounding.song
-  arranged = with_capo(sounding, player)
+  minor_shapes = stand_in.minor_shapes_in(song, old_key)
+  arranged = with_capo(sounding, player, minor_shapes)
   proof {
     semitones = distance(old_key, arranged.key)
     fret = arranged.capo?.fret else 0
     moves_add_up(song, heard, arranged.song, semitones, fret)
-    advice_fits_written_song(song, heard, arranged.song, arranged.key, player, semitones, fret)
+    context = Context { key: arranged.key, minor_shapes }
+    advice_fits_written_song(song, heard, arranged.song, context, player, semitones, fret)
   }
 
   if not player.wants_stand_ins { return arranged }
-  eased = with_stand_ins(arranged, player, is_shifted: request.shift is not none)
+  eased = with_stand_ins(arranged, player, minor_shapes, is_shifted: request.shift is not none)
   proof {
     fret = arranged.capo?.fret else 0
-    key = arranged.capo?.key else arranged.key
+    context = Context { key: arranged.capo?.key else arranged.key, minor_shapes }
     is_respelled = request.shift is not none or fret > 0
     easing_follows_move(
       song,
@@ -311,10 +348,10 @@ pub fn arrange(song: Song, request: Request) -> Arrangement? {
       eased.song,
       distance(old_key, arranged.key) - fret,
       player,
-      key,
+      context,
       is_respelled,
     )
-    easing_fits_counts(arranged.song, eased.song, player, key, is_respelled)
+    easing_fits_counts(arranged.song, eased.song, player, context, is_respelled)
   }
 
   eased

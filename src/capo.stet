@@ -1,8 +1,7 @@
 // Chooses where to put the capo.
 import ./chord { Chord, Shape, shape_of }
-import ./key { Key }
 import ./note
-import ./stand_in
+import ./stand_in { Context }
 import ./transpose
 
 part proofs/capo
@@ -56,12 +55,18 @@ spec fn left_to_learn(sounds: [Shape], known: [Shape], fret: Int) -> Int {
   sounds.count(sound => not can_play(sound, known, fret))
 }
 
-spec fn burden_of_shapes(sounds: [Shape], player: Player, key: Key, fret: Int) -> (Int, Int) {
+spec fn burden_of_shapes(
+  sounds: [Shape],
+  player: Player,
+  context: Context,
+  fret: Int,
+) -> (Int, Int) {
   opaque
 
   unknown = left_to_learn(sounds, player.known, fret)
   if not player.wants_stand_ins { return (unknown, 0) }
-  replaced = sounds.count(sound => stand_in.is_replaced(lowered(sound, fret), player.known, key))
+  replaced =
+    sounds.count(sound => stand_in.is_replaced(lowered(sound, fret), player.known, context))
   (unknown - replaced, replaced)
 }
 
@@ -83,29 +88,40 @@ pub spec fn lowered(shape: Shape, semitones: Int) -> Shape {
   }
 }
 
-// How many of those shapes have a stand-in, if the player wants them. `key` is the one that's
-// played.
-pub spec fn to_replace(chords: [Chord], player: Player, key: Key, semitones: Int) -> Int {
+// How many of those shapes have a stand-in, if the player wants them. The context's key is the one
+// that's played.
+pub spec fn to_replace(chords: [Chord], player: Player, context: Context, semitones: Int) -> Int {
   if not player.wants_stand_ins { return 0 }
   to_learn(chords, player.known, semitones).count(chord => {
-    stand_in.is_replaced(lowered(shape_of(chord), semitones), player.known, key)
+    stand_in.is_replaced(lowered(shape_of(chord), semitones), player.known, context)
   })
 }
 
 // How many shapes are left unfamiliar, and how many are replaced.
-pub spec fn burden(chords: [Chord], player: Player, key: Key, semitones: Int) -> (Int, Int) {
+pub spec fn burden(
+  chords: [Chord],
+  player: Player,
+  context: Context,
+  semitones: Int,
+) -> (Int, Int) {
   opaque
 
-  replaced = to_replace(chords, player, key, semitones)
+  replaced = to_replace(chords, player, context, semitones)
   (to_learn(chords, player.known, semitones).size - replaced, replaced)
 }
 
 // Whether no allowed fret is less of a burden, and no lower one as little, when the chords are to
-// sound in `key`, `shift` semitones above how they're written.
-pub spec fn is_best(fret: Fret, chords: [Chord], key: Key, player: Player, shift: Int) -> Bool {
+// sound in the context's key, `shift` semitones above how they're written.
+pub spec fn is_best(
+  fret: Fret,
+  chords: [Chord],
+  context: Context,
+  player: Player,
+  shift: Int,
+) -> Bool {
   fret <= player.max_fret and every other_fret in 0..player.max_fret + 1 {
-    chosen = burden(chords, player, key.shifted(-fret), fret - shift)
-    other = burden(chords, player, key.shifted(-other_fret), other_fret - shift)
+    chosen = burden(chords, player, context.shifted(-fret), fret - shift)
+    other = burden(chords, player, context.shifted(-other_fret), other_fret - shift)
     chosen < other or (chosen == other and fret <= other_fret)
   }
 }
@@ -133,14 +149,14 @@ fn count_unfamiliar(sounds: [Shape], known: [Shape], fret: Fret) -> Int {
   sounds.count(sound => not is_familiar(sound, known, fret))
 }
 
-// Counts the shapes that are left unfamiliar, and then those that are replaced. `key` is the key
-// that's heard.
-fn cost(sounds: [Shape], key: Key, player: Player, fret: Fret) -> (Int, Int) {
-  claim result == burden_of_shapes(sounds, player, key.shifted(-fret), fret)
+// Counts the shapes that are left unfamiliar, and then those that are replaced. The context's key
+// is the one that's heard.
+fn cost(sounds: [Shape], context: Context, player: Player, fret: Fret) -> (Int, Int) {
+  claim result == burden_of_shapes(sounds, player, context.shifted(-fret), fret)
 
   unknown = count_unfamiliar(sounds, player.known, fret)
   if not player.wants_stand_ins { return (unknown, 0) }
-  played_in = key.shifted(-fret)
+  played_in = context.shifted(-fret)
   replaced = sounds.count(sound => {
     stand_in.find(fingering(sound, fret), player.known, played_in) is not none
   })
@@ -170,32 +186,34 @@ fn distinct_shapes(chords: [Chord]) -> List<Shape> {
   shapes.keys()
 }
 
-// Returns the lowest of the frets that cost least. The chords are in `key`, as they're to be heard.
-pub fn best_fret(chords: [Chord], key: Key, player: Player) -> Fret {
-  claim is_best(result, chords, key, player, 0)
+// Returns the lowest of the frets that cost least. The chords are in the context's key, as they're
+// to be heard.
+pub fn best_fret(chords: [Chord], context: Context, player: Player) -> Fret {
+  claim is_best(result, chords, context, player, 0)
   claim every fret in 0..player.max_fret + 1 {
-    chosen = burden_of_shapes(distinct_shapes(chords), player, key.shifted(-result), result)
-    other = burden_of_shapes(distinct_shapes(chords), player, key.shifted(-fret), fret)
+    chosen = burden_of_shapes(distinct_shapes(chords), player, context.shifted(-result), result)
+    other = burden_of_shapes(distinct_shapes(chords), player, context.shifted(-fret), fret)
     chosen < other or (chosen == other and result <= fret)
   }
 
   sounds = distinct_shapes(chords)
   prove every fret in 0..12 {
-    burden_of_shapes(sounds, player, key.shifted(-fret), fret)
-      == burden(chords, player, key.shifted(-fret), fret)
+    burden_of_shapes(sounds, player, context.shifted(-fret), fret)
+      == burden(chords, player, context.shifted(-fret), fret)
   } by {
-    counts_agree(chords, player, key.shifted(-fret), fret)
+    counts_agree(chords, player, context.shifted(-fret), fret)
   }
 
-  var best: Fret = 0, least = cost(sounds, key, player, 0)
+  var best: Fret = 0, least = cost(sounds, context, player, 0)
   for fret in 1..player.max_fret + 1 {
-    invariant best < fret and least == burden_of_shapes(sounds, player, key.shifted(-best), best)
+    invariant best < fret
+      and least == burden_of_shapes(sounds, player, context.shifted(-best), best)
     invariant every lower in 0..fret {
-      other = burden_of_shapes(sounds, player, key.shifted(-lower), lower)
+      other = burden_of_shapes(sounds, player, context.shifted(-lower), lower)
       least < other or (least == other and best <= lower)
     }
 
-    here = cost(sounds, key, player, fret)
+    here = cost(sounds, context, player, fret)
     if here < least {
       best = fret
       least = here

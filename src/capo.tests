@@ -1,15 +1,19 @@
+import ./key { Key }
+
 fn player(known: Str, max_fret: Fret = 11) -> Player { Player(chord.parse_list(known), max_fret) }
 
-const c_major = Key { signature: 0, mode: :major }
+fn in_c_major() -> Context {
+  Context { key: Key { signature: 0, mode: :major }, minor_shapes: Set() }
+}
 
 // The key matters only to stand-ins.
 fn fret_for(names: Str, known: Str, max_fret: Fret = 11) -> Fret {
-  best_fret(chord.parse_list(names), c_major, player(known, max_fret))
+  best_fret(chord.parse_list(names), in_c_major(), player(known, max_fret))
 }
 
 fn easy_fret_for(names: Str, known: Str) -> Fret {
   beginner = Player(chord.parse_list(known), max_fret: 7, wants_stand_ins: true)
-  best_fret(chord.parse_list(names), c_major, beginner)
+  best_fret(chord.parse_list(names), in_c_major(), beginner)
 }
 
 test "the capo goes where the shapes are known" {

@@ -1,8 +1,8 @@
 // Chord names, such as G, F#m7 and D/F#.
 import ./note { Note, Pitch }
-import ./quality { Tones, Triad }
+import ./quality { Meaning, Tones, Triad }
 
-pub data Chord { root: Note, quality: Text, tones: Tones, bass: Note? }
+pub data Chord { root: Note, quality: Text, tones: Tones, says_minor: Bool, bass: Note? }
 
 pub fn Chord.triad(self) -> Triad { quality.triad_of(@tones) }
 
@@ -34,10 +34,11 @@ fn split_bass(text: Str) -> (Str, Note?) {
   (text, none)
 }
 
-// Whether the quality means the chord's tones, and can't be taken for a part of any root or bass.
+// Whether the chord is what its quality means, and that can't be taken for a part of any root or
+// bass.
 pub spec fn Chord.is_readable(self) -> Bool {
-  quality.tones_of(@quality) returns _
-    and quality.tones_of(@quality) == @tones
+  quality.meaning_of(@quality) returns _
+    and quality.meaning_of(@quality) == Meaning { tones: @tones, says_minor: @says_minor }
     and not note.has_sign_first(@quality)
     and (@bass is not none or (split_bass(@quality) returns _ and split_bass(@quality).1 is none))
 }
@@ -47,18 +48,22 @@ pub spec fn Chord.spelling(self) -> [u8] {
   if @bass is some(bass) { upper + ['/'] + bass.spelling() } else { upper }
 }
 
+fn with_quality(root: Note, written: Str, bass: Note?) -> Chord? {
+  Meaning { tones, says_minor } = try quality.meaning_of(written)
+  Chord { root, quality: written, tones, says_minor, bass }
+}
+
 // Returns none if `name` isn't a chord.
 pub fn parse(name: Str) -> Chord? {
   claim if result is some(chord) { chord.is_readable() }
 
   (root, rest) = try note.read_prefix(name)
   (written, bass) = split_bass(rest)
-  tones = try quality.tones_of(written)
-  if not note.starts_with_sign(written) { return Chord { root, quality: written, tones, bass } }
+  chord = try with_quality(root, written, bass)
+  if not note.starts_with_sign(written) { return chord }
 
   // Without parentheses, F#b5 would be shifted to Gb5, which is a different chord on G flat.
-  enclosed = "({written})"
-  Chord { root, tones: try quality.tones_of(enclosed), quality: enclosed, bass }
+  with_quality(root, "({written})", bass)
 }
 
 // A chord's printed name is read as that chord, whatever its root and bass are.

@@ -2,9 +2,8 @@
 // `is_respelled` says whether its chords were spelled for that key, or are as they were written.
 import ./capo { Player }
 import ./chord { Chord, shape_of }
-import ./key { Key }
 import ./song { Change, Line, Song }
-import ./stand_in
+import ./stand_in { Context }
 import ./transpose
 
 pub data Swap { chord: Chord, stand_in: Chord }
@@ -22,18 +21,18 @@ pub spec fn stands_in(
   shown: Chord,
   chord: Chord,
   player: Player,
-  key: Key,
+  context: Context,
   is_respelled: Bool,
 ) -> Bool {
   player.known.has(shape_of(shown))
     and stand_in.is_safe_for(shape_of(shown), shape_of(chord))
     and (any at, listed in player.listed {
-      stand_in.is_chosen(at, shape_of(chord), player.known, key)
+      stand_in.is_chosen(at, shape_of(chord), player.known, context)
         and shape_of(shown) == shape_of(listed)
         and shown.quality == listed.quality
     })
     and if is_respelled {
-      transpose.is_spelled_for(shown, key)
+      transpose.is_spelled_for(shown, context.key)
     } else {
       shown.root == chord.root
         and (shown.bass is none or shown.bass == chord.bass or shown.bass == chord.root)
@@ -44,30 +43,30 @@ pub spec fn change_is_eased(
   eased: Change,
   change: Change,
   player: Player,
-  key: Key,
+  context: Context,
   is_respelled: Bool,
 ) -> Bool {
-  if not stand_in.is_replaced(shape_of(change.chord), player.known, key) {
+  if not stand_in.is_replaced(shape_of(change.chord), player.known, context) {
     return identical(eased, change)
   }
 
   eased.at == change.at
     and eased.is_starred == change.is_starred
     and eased.name == eased.chord.spelling()
-    and stands_in(eased.chord, change.chord, player, key, is_respelled)
+    and stands_in(eased.chord, change.chord, player, context, is_respelled)
 }
 
 pub spec fn line_is_eased(
   eased: Line,
   line: Line,
   player: Player,
-  key: Key,
+  context: Context,
   is_respelled: Bool,
 ) -> Bool {
   eased.lyric == line.lyric
     and eased.changes.size == line.changes.size
     and every at, change in line.changes {
-      change_is_eased(eased.changes[at], change, player, key, is_respelled)
+      change_is_eased(eased.changes[at], change, player, context, is_respelled)
     }
 }
 
@@ -76,57 +75,57 @@ pub spec fn is_eased(
   eased: Song,
   song: Song,
   player: Player,
-  key: Key,
+  context: Context,
   is_respelled: Bool,
 ) -> Bool {
   eased.lines.size == song.lines.size and every at, line in song.lines {
-    line_is_eased(eased.lines[at], line, player, key, is_respelled)
+    line_is_eased(eased.lines[at], line, player, context, is_respelled)
   }
 }
 
 // The root and bass are the chord's own, and the rest of the name is the player's.
-fn stand_in_for(chord: Chord, player: Player, key: Key, is_respelled: Bool) -> Chord? {
-  claim (result is not none) == stand_in.is_replaced(shape_of(chord), player.known, key)
+fn stand_in_for(chord: Chord, player: Player, context: Context, is_respelled: Bool) -> Chord? {
+  claim (result is not none) == stand_in.is_replaced(shape_of(chord), player.known, context)
   claim if result is some(shown) {
-    shown.is_readable() and stands_in(shown, chord, player, key, is_respelled)
+    shown.is_readable() and stands_in(shown, chord, player, context, is_respelled)
   }
 
-  listed = player.listed[try stand_in.find(shape_of(chord), player.known, key)]
+  listed = player.listed[try stand_in.find(shape_of(chord), player.known, context)]
   bass = listed.bass.map(low => {
     if chord.bass is some(own) and own.pitch() == low.pitch() { own } else { chord.root }
   })
 
   written = Chord { ..listed, root: chord.root, bass }
-  if is_respelled { transpose.shift(written, 0, key) } else { written }
+  if is_respelled { transpose.shift(written, 0, context.key) } else { written }
 }
 
-fn ease_change(change: Change, player: Player, key: Key, is_respelled: Bool) -> Change {
-  claim change_is_eased(result, change, player, key, is_respelled)
+fn ease_change(change: Change, player: Player, context: Context, is_respelled: Bool) -> Change {
+  claim change_is_eased(result, change, player, context, is_respelled)
 
-  change.with_chord(stand_in_for(change.chord, player, key, is_respelled) else return change)
+  change.with_chord(stand_in_for(change.chord, player, context, is_respelled) else return change)
 }
 
-fn ease_line(line: Line, player: Player, key: Key, is_respelled: Bool) -> Line {
-  claim line_is_eased(result, line, player, key, is_respelled)
+fn ease_line(line: Line, player: Player, context: Context, is_respelled: Bool) -> Line {
+  claim line_is_eased(result, line, player, context, is_respelled)
 
-  line.with_changes(line.changes.map(change => ease_change(change, player, key, is_respelled)))
+  line.with_changes(line.changes.map(change => ease_change(change, player, context, is_respelled)))
 }
 
-pub fn ease(song: Song, player: Player, key: Key, is_respelled: Bool) -> Song {
-  claim is_eased(result, song, player, key, is_respelled)
+pub fn ease(song: Song, player: Player, context: Context, is_respelled: Bool) -> Song {
+  claim is_eased(result, song, player, context, is_respelled)
 
-  Song { lines: song.lines.map(line => ease_line(line, player, key, is_respelled)) }
+  Song { lines: song.lines.map(line => ease_line(line, player, context, is_respelled)) }
 }
 
 // Returns those of the chords that have a stand-in, each with it.
-pub fn swaps(chords: [Chord], player: Player, key: Key, is_respelled: Bool) -> List<Swap> {
+pub fn swaps(chords: [Chord], player: Player, context: Context, is_respelled: Bool) -> List<Swap> {
   claim result.map(swap => swap.chord)
-    == chords.filter(chord => stand_in.is_replaced(shape_of(chord), player.known, key))
+    == chords.filter(chord => stand_in.is_replaced(shape_of(chord), player.known, context))
   claim every swap in result {
-    stands_in(swap.stand_in, swap.chord, player, key, is_respelled)
+    stands_in(swap.stand_in, swap.chord, player, context, is_respelled)
   }
 
   chords.filter_map(chord => {
-    Swap { chord, stand_in: try stand_in_for(chord, player, key, is_respelled) }
+    Swap { chord, stand_in: try stand_in_for(chord, player, context, is_respelled) }
   })
 }

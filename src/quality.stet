@@ -168,11 +168,22 @@ fn read_words(quality: Str) -> List<Word>? {
   if depth == 0 { words } else { none }
 }
 
+// A name can say minor and still have no third, as m7sus4 does.
+pub data Meaning { tones: Tones, says_minor: Bool }
+
 // Returns none if `quality` isn't part of a chord's name.
-pub fn tones_of(quality: Str) -> Tones? {
+pub fn meaning_of(quality: Str) -> Meaning? {
+  words = try read_words(in_plain_spelling(quality))
+  Meaning {
+    tones: tones_of(words),
+    says_minor: words.first() is some(:minor | :minor_9 | :minor_13),
+  }
+}
+
+fn tones_of(words: [Word]) -> Tones {
   var tones = [false; 12], seventh = any_seventh
   for tone in [0, 4, 7] { tones[tone] = true }
-  for word in try read_words(in_plain_spelling(quality)) {
+  for word in words {
     for tone in word.removes { tones[tone] = false }
     for tone in word.adds { tones[tone] = true }
     seventh = word.seventh else seventh

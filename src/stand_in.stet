@@ -1,8 +1,34 @@
 // Finds a shape that the player knows, to play in place of one that they don't.
-import ./chord { Shape }
+import ./chord { Shape, shape_of }
 import ./key { Key }
 import ./note
 import ./quality { Tones }
+import ./song { Song }
+
+// What a song tells of a third that's missing: the key that it's played in, and the shapes that it
+// names as minor anywhere. Those are measured from the key note, so they're the same in every key.
+pub data Context { key: Key, minor_shapes: Set<Shape> }
+
+pub fn Context.shifted(self, semitones: Int) -> Context {
+  Context { ..self, key: @key.shifted(semitones) }
+}
+
+pub fn from_key_note(shape: Shape, key: Key) -> Shape {
+  tonic = key.tonic().pitch()
+  Shape { ..shape, root: note.raise(shape.root, -tonic), bass: note.raise(shape.bass, -tonic) }
+}
+
+// `key` is the key that the song is written in.
+pub fn minor_shapes_in(song: Song, key: Key) -> Set<Shape> {
+  claim every shape: Shape {
+    result.has(shape) == any chord in song.chords() {
+      chord.says_minor and from_key_note(shape_of(chord), key) == shape
+    }
+  }
+
+  named_minor = song.chords().filter(chord => chord.says_minor)
+  Set.of(named_minor.map(chord => from_key_note(shape_of(chord), key)))
+}
 
 spec fn may_stand_in(other: Shape, shape: Shape) -> Bool {
   other.root == shape.root
@@ -12,7 +38,8 @@ spec fn may_stand_in(other: Shape, shape: Shape) -> Bool {
 }
 
 // Whether `other` is the plain major or minor chord that a chord with no third gets as a last try.
-spec fn is_last_resort(other: Shape, shape: Shape, key: Key) -> Bool {
+spec fn is_last_resort(other: Shape, shape: Shape, context: Context) -> Bool {
+  key = context.key
   step = (shape.root - key.tonic().pitch()).floor_mod(12)
   third_is_in_scale = match key.mode {
     :major => (step + 4) % 12 is 0 | 2 | 4 | 5 | 7 | 9 | 11
@@ -21,7 +48,8 @@ spec fn is_last_resort(other: Shape, shape: Shape, key: Key) -> Bool {
 
   bass_step = (shape.bass - shape.root).floor_mod(12)
   key_third = if third_is_in_scale or step == 7 { 4 } else { 3 }
-  third = if bass_step is 3 | 4 { bass_step } else { key_third }
+  is_named_minor = context.minor_shapes.has(from_key_note(shape, key))
+  third = if bass_step is 3 | 4 { bass_step } else if is_named_minor { 3 } else { key_third }
   shape.tones[7]
     and not (shape.tones[3] or shape.tones[4])
     and other.root == shape.root
@@ -31,13 +59,13 @@ spec fn is_last_resort(other: Shape, shape: Shape, key: Key) -> Bool {
     }
 }
 
-pub spec fn is_replaced(shape: Shape, known: [Shape], key: Key) -> Bool {
+pub spec fn is_replaced(shape: Shape, known: [Shape], context: Context) -> Bool {
   opaque
 
   claim if result { not known.has(shape) }
 
   not known.has(shape) and any other in known {
-    may_stand_in(other, shape) or is_last_resort(other, shape, key)
+    may_stand_in(other, shape) or is_last_resort(other, shape, context)
   }
 }
 
@@ -47,14 +75,14 @@ spec fn rank(other: Shape, at: Int, shape: Shape) -> (Int, Bool, Int) {
 }
 
 // Whether `known[at]` is the one that the rules pick.
-pub spec fn is_chosen(at: Int, shape: Shape, known: [Shape], key: Key) -> Bool {
+pub spec fn is_chosen(at: Int, shape: Shape, known: [Shape], context: Context) -> Bool {
   opaque
 
   claim if result { 0 <= at < known.size }
 
   chosen = known.get(at) else return false
   if not known.any(other => may_stand_in(other, shape)) {
-    return is_last_resort(chosen, shape, key) and not known[..at].has(chosen)
+    return is_last_resort(chosen, shape, context) and not known[..at].has(chosen)
   }
 
   may_stand_in(chosen, shape) and every other_at, other in known {
@@ -87,32 +115,34 @@ fn is_simpler(other: Shape, shape: Shape) -> Bool {
 
 fn note_count(shape: Shape) -> Int { shape.tones.count(is_played => is_played) }
 
-// A third in the bass decides, since the other one would clash with it. Otherwise the key does.
-fn takes_major_third(shape: Shape, key: Key) -> Bool {
+// A third in the bass decides, since the other one would clash with it. Otherwise a name that says
+// minor does, and then the key.
+fn takes_major_third(shape: Shape, context: Context) -> Bool {
   if shape.bass == note.raise(shape.root, 4) { return true }
   if shape.bass == note.raise(shape.root, 3) { return false }
+  key = context.key
+  if context.minor_shapes.has(from_key_note(shape, key)) { return false }
   key.scale_note(note.raise(shape.root, 4)) is not none
     or shape.root == note.raise(key.tonic().pitch(), 7)
 }
 
 // Returns the major or minor chord that suits one with a plain fifth and no third.
-fn with_third(shape: Shape, key: Key) -> Shape? {
-  claim every other: Shape { (result == other) == is_last_resort(other, shape, key) }
+fn with_third(shape: Shape, context: Context) -> Shape? {
+  claim every other: Shape { (result == other) == is_last_resort(other, shape, context) }
 
   if quality.triad_of(shape.tones) is not :thirdless or not shape.tones[7] { return none }
   var tones: Tones = [false; 12]
   tones[0] = true
-  tones[if takes_major_third(shape, key) { 4 } else { 3 }] = true
+  tones[if takes_major_third(shape, context) { 4 } else { 3 }] = true
   tones[7] = true
   Shape { root: shape.root, tones, bass: shape.root }
 }
 
 // Returns the stand-in's position in `known`, or none if the shape is known or has no stand-in.
-// `key` is the key that's played.
-pub fn find(shape: Shape, known: [Shape], key: Key) -> Int? {
-  claim (result is not none) == is_replaced(shape, known, key)
+pub fn find(shape: Shape, known: [Shape], context: Context) -> Int? {
+  claim (result is not none) == is_replaced(shape, known, context)
   claim if result is some(at) {
-    is_chosen(at, shape, known, key) and is_safe_for(known[at], shape)
+    is_chosen(at, shape, known, context) and is_safe_for(known[at], shape)
   }
 
   // A stand-in never brings in one third against the other in the bass.
@@ -128,5 +158,5 @@ pub fn find(shape: Shape, known: [Shape], key: Key) -> Int? {
   fullest = known
     .filter(other => is_simpler(other, shape))
     .min_by(other => (-note_count(other), other.bass != shape.bass))
-  known.find(try (fullest else with_third(shape, key)))
+  known.find(try (fullest else with_third(shape, context)))
 }

@@ -5,7 +5,8 @@ fn stand_in_for(name: Str, known: Str, key: Str = "C") -> Text? {
   listed = chord.parse_list(known)
   shape = chord.shape_of(chord.parse(name) else panic("{name} isn't a chord"))
   played_in = Key.read(key) else panic("{key} isn't a key")
-  "{listed[try find(shape, listed.map(chord.shape_of), played_in)]}"
+  minor_shapes = minor_shapes_in(song.parse("[{name}]"), played_in)
+  "{listed[try find(shape, listed.map(chord.shape_of), Context { key: played_in, minor_shapes })]}"
 }
 
 test "a known shape stays, however it's spelled" {
@@ -73,6 +74,16 @@ test "a third in the bass decides in place of the key" {
   expect stand_in_for("Gsus4/Bb", "G Gm/Bb Gm7", key) is none
   expect stand_in_for("Asus2/C#", "A Asus2", key) == "Asus2"
   expect stand_in_for("Asus4(no5)/C#", "A Am", key) is none
+}
+
+test "a name that says minor decides after the bass, and before the key" {
+  expect stand_in_for(each("Em7sus4", "E-9sus4", "Emi(no3)/D"), "E Em", key: "Am") == "Em"
+  expect stand_in_for("Em7sus4/G#", "Em E", key: "C") == "E"
+  expect stand_in_for("Em7sus4", "E Em7", key: "Am") is none
+  expect stand_in_for("Em7sus4", "Em Esus4", key: "Am") == "Esus4"
+
+  // These only begin like one.
+  expect stand_in_for(each("Emaj7sus4", "Ema9sus4", "E7sus4-9"), "Em E", key: "Am") == "E"
 }
 
 test "any other bass leaves it to the key" {

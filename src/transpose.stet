@@ -79,6 +79,7 @@ pub spec fn has_moved(moved: Chord, chord: Chord, semitones: Int) -> Bool {
   is_above(moved.root, chord.root, semitones)
     and moved.quality == chord.quality
     and moved.tones == chord.tones
+    and moved.says_minor == chord.says_minor
     and match (moved.bass, chord.bass) {
       (some(moved_bass), some(bass)) => is_above(moved_bass, bass, semitones)
       (none, none) => true

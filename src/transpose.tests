@@ -44,7 +44,7 @@ test "a bass note that's an altered fifth or a diminished seventh is spelled as 
 
 test "a shifted chord reads back as itself" (root: Note, bass: Note?, semitones: Int, key: Key) {
   written = each("", "m7b5", "6/9", "5", "(b5)", "dim", "+")
-  tones = quality.tones_of(written) else panic("it's a quality")
-  moved = shift(Chord { root, quality: written, tones, bass }, semitones, key)
+  quality.Meaning { tones, says_minor } = quality.meaning_of(written) else panic("it's a quality")
+  moved = shift(Chord { root, quality: written, tones, says_minor, bass }, semitones, key)
   expect chord.parse("{moved}") == moved
 }

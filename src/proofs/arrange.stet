@@ -17,25 +17,25 @@ proof fn advice_fits_written_song(
   written: Song,
   heard: Song,
   played: Song,
-  key: Key,
+  context: Context,
   player: Player,
   shift: Int,
   fret: Fret,
 ) {
   require song_has_moved(heard, written, shift), song_has_moved(played, heard, -fret)
-  require capo.is_best(fret, chords_in(heard.lines), key, player, 0)
-  claim capo.is_best(fret, chords_in(written.lines), key, player, shift)
-  claim capo.burden(chords_in(played.lines), player, key.shifted(-fret), 0)
-    == capo.burden(chords_in(written.lines), player, key.shifted(-fret), fret - shift)
+  require capo.is_best(fret, chords_in(heard.lines), context, player, 0)
+  claim capo.is_best(fret, chords_in(written.lines), context, player, shift)
+  claim capo.burden(chords_in(played.lines), player, context.shifted(-fret), 0)
+    == capo.burden(chords_in(written.lines), player, context.shifted(-fret), fret - shift)
 
   sounds = chords_in(heard.lines)
   chords_move_with_lines(heard.lines, written.lines, shift)
-  capo.moving_keeps_count(chords_in(played.lines), sounds, -fret, player, key.shifted(-fret), 0)
+  capo.moving_keeps_count(chords_in(played.lines), sounds, -fret, player, context.shifted(-fret), 0)
 
   // Every fret's count is the same for the written song, so the same fret is best.
   prove every other in 0..12 {
-    capo.burden(sounds, player, key.shifted(-other), other)
-      == capo.burden(chords_in(written.lines), player, key.shifted(-other), other - shift)
+    capo.burden(sounds, player, context.shifted(-other), other)
+      == capo.burden(chords_in(written.lines), player, context.shifted(-other), other - shift)
   } by {
     // Shifting the song up leaves as much to learn as moving the capo down by the same amount.
     capo.moving_keeps_count(
@@ -43,7 +43,7 @@ proof fn advice_fits_written_song(
       chords_in(written.lines),
       shift,
       player,
-      key.shifted(-other),
+      context.shifted(-other),
       other,
     )
   }
@@ -60,32 +60,34 @@ proof fn easing_follows_move(
   eased: Song,
   semitones: Int,
   player: Player,
-  key: Key,
+  context: Context,
   is_respelled: Bool,
 ) {
   require song_has_moved(played, written, semitones)
-  require easy.is_eased(eased, played, player, key, is_respelled)
-  claim song_is_moved_or_eased(eased, written, semitones, player, key)
-  claim if is_respelled and song_is_spelled_for(played, key) { song_is_spelled_for(eased, key) }
+  require easy.is_eased(eased, played, player, context, is_respelled)
+  claim song_is_moved_or_eased(eased, written, semitones, player, context)
+  claim if is_respelled and song_is_spelled_for(played, context.key) {
+    song_is_spelled_for(eased, context.key)
+  }
 }
 
 proof fn chords_ease_with_lines(
   eased: [Line],
   lines: [Line],
   player: Player,
-  key: Key,
+  context: Context,
   is_respelled: Bool,
 ) {
   require eased.size == lines.size
   require every at, line in lines {
-    easy.line_is_eased(eased[at], line, player, key, is_respelled)
+    easy.line_is_eased(eased[at], line, player, context, is_respelled)
   }
 
-  claim capo.are_eased(chords_in(eased), chords_in(lines), player.known, key)
+  claim capo.are_eased(chords_in(eased), chords_in(lines), player.known, context)
 
   last = lines.size - 1
   if last >= 0 {
-    chords_ease_with_lines(eased[..last], lines[..last], player, key, is_respelled)
+    chords_ease_with_lines(eased[..last], lines[..last], player, context, is_respelled)
   }
 }
 
@@ -94,20 +96,20 @@ proof fn easing_fits_counts(
   played: Song,
   eased: Song,
   player: Player,
-  key: Key,
+  context: Context,
   is_respelled: Bool,
 ) {
-  require player.wants_stand_ins, easy.is_eased(eased, played, player, key, is_respelled)
-  claim capo.burden(chords_in(played.lines), player, key, 0)
+  require player.wants_stand_ins, easy.is_eased(eased, played, player, context, is_respelled)
+  claim capo.burden(chords_in(played.lines), player, context, 0)
     == (
       capo.to_learn(chords_in(eased.lines), player.known, 0).size,
       capo.to_learn(chords_in(played.lines), player.known, 0)
-        .filter(chord => stand_in.is_replaced(shape_of(chord), player.known, key)).size,
+        .filter(chord => stand_in.is_replaced(shape_of(chord), player.known, context)).size,
     )
 
-  chords_ease_with_lines(eased.lines, played.lines, player, key, is_respelled)
-  capo.replacing_counts_swaps(chords_in(played.lines), player, key)
-  capo.easing_leaves_count(chords_in(eased.lines), chords_in(played.lines), player, key)
+  chords_ease_with_lines(eased.lines, played.lines, player, context, is_respelled)
+  capo.replacing_counts_swaps(chords_in(played.lines), player, context)
+  capo.easing_leaves_count(chords_in(eased.lines), chords_in(played.lines), player, context)
 }
 
 proof fn every_chord_is_counted(lines: [Line]) {

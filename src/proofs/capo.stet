@@ -10,12 +10,12 @@ spec fn first_shapes(chords: [Chord]) -> [Shape] {
   if earlier.has(shape_of(last)) { earlier } else { earlier + [shape_of(last)] }
 }
 
-proof fn counts_agree(chords: [Chord], player: Player, key: Key, fret: Int) {
-  claim burden_of_shapes(first_shapes(chords), player, key, fret)
-    == burden(chords, player, key, fret)
+proof fn counts_agree(chords: [Chord], player: Player, context: Context, fret: Int) {
+  claim burden_of_shapes(first_shapes(chords), player, context, fret)
+    == burden(chords, player, context, fret)
 
   if chords.last() is some(last) {
-    counts_agree(chords[..chords.size - 1], player, key, fret)
+    counts_agree(chords[..chords.size - 1], player, context, fret)
     prove can_play(shape_of(last), player.known, fret)
       == player.known.has(lowered(shape_of(last), fret))
   }
@@ -36,16 +36,16 @@ pub proof fn moving_keeps_count(
   chords: [Chord],
   semitones: Int,
   player: Player,
-  key: Key,
+  context: Context,
   fret: Int,
 ) {
   require transpose.have_moved(moved, chords, semitones)
-  claim burden(moved, player, key, fret) == burden(chords, player, key, fret - semitones)
+  claim burden(moved, player, context, fret) == burden(chords, player, context, fret - semitones)
 
   known = player.known
   last = chords.size - 1
   if last >= 0 {
-    moving_keeps_count(moved[..last], chords[..last], semitones, player, key, fret)
+    moving_keeps_count(moved[..last], chords[..last], semitones, player, context, fret)
     prove lowered(shape_of(moved[last]), fret) == lowered(shape_of(chords[last]), fret - semitones)
     prove can_play(shape_of(moved[last]), known, fret)
       == can_play(shape_of(chords[last]), known, fret - semitones)
@@ -72,9 +72,9 @@ proof fn moving_keeps_likeness(
 }
 
 // Whether a known shape has taken the place of each chord that has a stand-in, and of no other.
-pub spec fn are_eased(eased: [Chord], chords: [Chord], known: [Shape], key: Key) -> Bool {
+pub spec fn are_eased(eased: [Chord], chords: [Chord], known: [Shape], context: Context) -> Bool {
   eased.size == chords.size and every at, chord in chords {
-    if stand_in.is_replaced(shape_of(chord), known, key) {
+    if stand_in.is_replaced(shape_of(chord), known, context) {
       known.has(shape_of(eased[at]))
     } else {
       shape_of(eased[at]) == shape_of(chord)
@@ -83,13 +83,18 @@ pub spec fn are_eased(eased: [Chord], chords: [Chord], known: [Shape], key: Key)
 }
 
 // Once the stand-ins are in, there's as much left to learn as was counted.
-pub proof fn easing_leaves_count(eased: [Chord], chords: [Chord], player: Player, key: Key) {
-  require player.wants_stand_ins, are_eased(eased, chords, player.known, key)
-  claim to_learn(eased, player.known, 0).size == burden(chords, player, key, 0).0
+pub proof fn easing_leaves_count(
+  eased: [Chord],
+  chords: [Chord],
+  player: Player,
+  context: Context,
+) {
+  require player.wants_stand_ins, are_eased(eased, chords, player.known, context)
+  claim to_learn(eased, player.known, 0).size == burden(chords, player, context, 0).0
 
   last = chords.size - 1
   if last >= 0 {
-    easing_leaves_count(eased[..last], chords[..last], player, key)
+    easing_leaves_count(eased[..last], chords[..last], player, context)
     prove lowered(shape_of(chords[last]), 0) == shape_of(chords[last])
     prove can_play(shape_of(chords[last]), player.known, 0)
       == player.known.has(shape_of(chords[last]))
@@ -98,14 +103,14 @@ pub proof fn easing_leaves_count(eased: [Chord], chords: [Chord], player: Player
   }
 }
 
-pub proof fn replacing_counts_swaps(chords: [Chord], player: Player, key: Key) {
+pub proof fn replacing_counts_swaps(chords: [Chord], player: Player, context: Context) {
   require player.wants_stand_ins
-  claim burden(chords, player, key, 0).1
+  claim burden(chords, player, context, 0).1
     == to_learn(chords, player.known, 0)
-      .filter(chord => stand_in.is_replaced(shape_of(chord), player.known, key)).size
+      .filter(chord => stand_in.is_replaced(shape_of(chord), player.known, context)).size
 
   if chords.last() is some(last) {
-    replacing_counts_swaps(chords[..chords.size - 1], player, key)
+    replacing_counts_swaps(chords[..chords.size - 1], player, context)
     prove lowered(shape_of(last), 0) == shape_of(last)
   }
 }
