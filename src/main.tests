@@ -16,6 +16,8 @@ fn warning(line_number: Int, bracket: Str) -> Text {
   "songsheet: line {line_number}: {bracket} isn't a chord, so it stays as written\n"
 }
 
+const no_chords_warning = "songsheet: no chords in brackets were found\n"
+
 fn warned(lines: [Str], warnings: [Text]) -> CommandResult {
   CommandResult { ..printed(lines), stderr: warnings.join("") }
 }
@@ -163,6 +165,17 @@ test "chords that stay in the old key get a warning" with scenarios {
       ["Key: A (from G)", "", "A", "Row", "D", "your", "", "E", "boat", "A", "home [G-C]"],
       [warning(5, "[G-C]")],
     )
+  })
+}
+
+test "a song with no bracketed chords gets a warning" with scenarios {
+  with_tool(() => {
+    expect run_command("--from G --to A", input: "G       C\nAmazing grace\n")
+      == warned(["Key: A (from G)", "", "G       C", "Amazing grace"], [no_chords_warning])
+    expect run_command(each("--to A", "--by 0", "--knows G"), input: "")
+      == CommandResult { stderr: no_chords_warning }
+    expect run_command("--from G", input: "la") == printed(["la"])
+    expect run_command("--from G --to Am", input: "la") == run_command("grace.txt --to Am")
   })
 }
 
