@@ -44,6 +44,18 @@ fn has_lone_name(bracket: [Token]) -> Bool {
   false
 }
 
+pub fn has_chord(line: [Token]) -> Bool {
+  for start in 0..line.size {
+    for end in start + 1..line.size {
+      if line[start] is :open and line[end] is :close and is_chord(line[start + 1..end]) {
+        return true
+      }
+    }
+  }
+
+  false
+}
+
 pub fn to_warn_of(line: [Token]) -> List<Text> {
   var found = List<Text>()
   for start in 0..line.size {

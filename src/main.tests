@@ -211,7 +211,7 @@ test "a warning has the whole bracket, and none of its control characters" with 
   })
 }
 
-test "there's a warning for just the brackets that leave a chord's name behind" (
+test "there's a warning for just the brackets that leave a name behind, and for no chords" (
   drawn: List<List<List<Token>>>,
   ending: Ending,
 ) with scenarios {
@@ -221,6 +221,10 @@ test "there's a warning for just the brackets that leave a chord's name behind" 
       line = brackets.line_of(groups)
       text.add("{brackets.text_of(line)}\n")
       for bracket in brackets.to_warn_of(line) { expected.add(warning(at + 1, bracket)) }
+    }
+
+    if not drawn.any(groups => brackets.has_chord(brackets.line_of(groups))) {
+      expected.add(no_chords_warning)
     }
 
     for options in ["--from G --to A", "--by 0", "--knows G", "--knows G --mark"] {
@@ -680,6 +684,10 @@ const shapes = ["C", "D", "A#", "Bm7b5", "Dbm7b5", "Am7b5", "C/G", "Gb/Db"]
 type KnownShape = Int where 0 <= it < 8
 type NarrowPage = Int where 1 <= it <= 30
 
+fn warnings_for(lines: [List<Piece>]) -> Text {
+  if reading.chord_names(lines).is_empty() { no_chords_warning } else { "" }
+}
+
 test "the heading and the shapes on a sheet are right for its song and its player" (
   lines: List<List<Piece>>,
   semitones: i8,
@@ -691,7 +699,7 @@ test "the heading and the shapes on a sheet are right for its song and its playe
     known = known_shapes.map(at => "{shapes[at]}")
     options = "-f G -b {semitones} -k '{known.join(",")}' --max-capo {max_fret} -w {width}"
     run = run_command(options, input: reading.song_text(lines))
-    expect (run.exit_code, run.stderr) == (0, "")
+    expect (run.exit_code, run.stderr) == (0, warnings_for(lines))
     (heading, some(body)) = run.stdout.cut_text("\n\n") else panic("there's no heading")
     shown = reading.expect_singable(body.lines(), lines, width)
 
@@ -740,7 +748,7 @@ test "--mark stars just the listed shapes, changes nothing else, and leaves the 
     expected[2] = "Unfamiliar shapes: {list_or_none(listed.map(name => "{name}*"))}"
 
     run = run_command("{options} -m -w {width}", input)
-    expect (run.exit_code, run.stderr) == (0, "")
+    expect (run.exit_code, run.stderr) == (0, warnings_for(lines))
     (heading, some(body)) = run.stdout.cut_text("\n\n") else panic("there's no heading")
     expect heading.words().list().join("") == expected.join("").replace(" ", "")
     expect heading.lines().all(line => line.size <= width)
