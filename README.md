@@ -102,8 +102,14 @@ standard error, after the sheet:
 
 The bracket's text is cut at tabs, spaces and each of `,` `/` `(` `)` `|` `:` `-`, and there's a warning
 if any piece is a chord's name. So `[G C D]`, `[(G)]`, `[G ]`, `[C(dim)]` and `[Intro: G C]` warn, and
-`[Bridge]`, `[N.C.]` and `[D.C. al Coda]` don't. The sheet and the exit code stay the same, and a run
-that fails prints only its error.
+`[Bridge]`, `[N.C.]` and `[D.C. al Coda]` don't.
+
+With the same options, a song that has no bracketed chord, such as an empty one or a finished sheet, gets
+this line after any others:
+
+    songsheet: no chords in brackets were found
+
+The sheet and the exit code stay the same, and a run that fails prints only its error.
 
 ## Limits
 - A warning is a guess. The label `[Part A]` gets one, while `[Co]` and `[am]` stay in the old key

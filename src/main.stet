@@ -8,7 +8,7 @@ import ./chord
 import ./key { Key }
 import ./layout { PageWidth }
 import ./sheet
-import ./song
+import ./song { Song }
 import ./stray
 
 // Prints a song with its [bracketed] chords above the words.
@@ -57,8 +57,7 @@ fn Options.player(self) -> Player? {
   Player(listed, @max_capo else capo.default_max_fret, wants_stand_ins: @easy)
 }
 
-fn make_sheet(text: Str, request: Request, width: PageWidth, has_stars: Bool) -> Text {
-  written = song.parse(text)
+fn make_sheet(written: Song, request: Request, width: PageWidth, has_stars: Bool) -> Text {
   arrangement = arrange.arrange(written, request) else return sheet.draw(written, width)
   heading = arrangement.heading(has_stars)
   shown = if has_stars { arrangement.starred_song() } else { arrangement.song }
@@ -75,16 +74,21 @@ fn report_error(exit_code: u8, message: Str) -> u8 {
   io.report(exit_code, "songsheet: {system.unquoted_line(message)}")
 }
 
-fn warn_of_strays(song_text: Str) uses Log {
+// Warns of what a shift or a capo can't move. `written` is the song that was read from the text.
+fn warn(song_text: Str, written: Song) uses Log {
   for found in stray.find_all(song_text) {
     Log.line("songsheet: {system.unquoted_line(found.warning())}")
+  }
+
+  if written.lines.all(line => line.changes.is_empty()) {
+    Log.line("songsheet: no chords in brackets were found")
   }
 }
 
 fn main() -> u8 {
   // Warnings come only once the whole sheet is written, and never with an error.
-  claim before warn_of_strays(_) { io.write_stdout returned _ }
-  claim if result != 0 { warn_of_strays never called }
+  claim before warn(_, _) { io.write_stdout returned _ }
+  claim if result != 0 { warn never called }
 
   options = cli.read<Options>("songsheet") catch e { return cli.report(e) }
   player = options.player() catch e {
@@ -97,11 +101,12 @@ fn main() -> u8 {
   }
 
   text = input.utf8() else return report_error(1, "the song isn't UTF-8 text")
-  output = make_sheet(text, request, options.width, has_stars: options.mark) catch wrong {
+  written = song.parse(text)
+  output = make_sheet(written, request, options.width, has_stars: options.mark) catch wrong {
     return report_error(2, wrong_mode_message(wrong))
   }
 
   io.write_stdout(output) catch e { return report_error(1, "the sheet is incomplete: {e}") }
-  if request.shift is not none or request.player is not none { warn_of_strays(text) }
+  if request.shift is not none or request.player is not none { warn(text, written) }
   0
 }

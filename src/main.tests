@@ -128,7 +128,7 @@ test "chords are respelled only when they're shifted, and other words never are"
     expect run_command("", input) == printed(["         F  A♯ F", "[Bridge] la la la"])
     expect run_command("--by 0", input)
       == printed(["Key: F", "", "         F  Bb F", "[Bridge] la la la"])
-    expect run_command("--to D", input: "[Coda] la") == printed(["[Coda] la"])
+    expect run_command("--to D", input: "[Coda] la") == warned(["[Coda] la"], [no_chords_warning])
   })
 }
 
@@ -158,6 +158,7 @@ test "chords that stay in the old key get a warning" with scenarios {
           warning(3, "[(G)]"),
           warning(3, "[G ]"),
           warning(3, "[C(dim)]"),
+          no_chords_warning,
         ],
       )
     input = "[G]Row\u{2028}[C]your\r\n\r[D]boat\u{2029}[G]home [G-C]\n"
@@ -205,9 +206,9 @@ test "there's no warning without --to, --by or --knows, or with an error" with s
 test "a warning has the whole bracket, and none of its control characters" with scenarios {
   with_tool(() => {
     expect run_command("--by 0", input: "[G\t\u{1b}\u{0}\u{7f}\u{9b}\u{202e}]").stderr
-      == warning(1, "[G {"\u{fffd}".repeat(5)}]")
+      == warning(1, "[G {"\u{fffd}".repeat(5)}]") + no_chords_warning
     long = "[G {"\"é\" ".repeat(2000)}]"
-    expect run_command("--by 0", input: long).stderr == warning(1, long)
+    expect run_command("--by 0", input: long).stderr == warning(1, long) + no_chords_warning
   })
 }
 
@@ -523,15 +524,11 @@ test "--easy changes neither the guess of the key nor the warnings" with scenari
       ],
       [warning(1, "[G7 C]")],
     )
-    expect run_command("--knows G -e", input: "la") == printed(["la"])
-    expect run_command("--from G --knows G -e", input: "la") == printed([
-      "Key: G",
-      "Capo: none",
-      "Unfamiliar shapes: none",
-      "Easier shapes: none",
-      "",
-      "la",
-    ])
+    expect run_command("--knows G -e", input: "la") == warned(["la"], [no_chords_warning])
+    expect run_command("--from G --knows G -e", input: "la") == warned(
+      ["Key: G", "Capo: none", "Unfamiliar shapes: none", "Easier shapes: none", "", "la"],
+      [no_chords_warning],
+    )
   })
 }
 
@@ -619,7 +616,7 @@ test "every spelling of an unfamiliar shape has a star, and a label has none" wi
       "Morning and evening, the shining light",
     ])
     expect run_command("--knows G --mark", input: "la [Bm F]")
-      == warned(["la [Bm F]"], [warning(1, "[Bm F]")])
+      == warned(["la [Bm F]"], [warning(1, "[Bm F]"), no_chords_warning])
   })
 }
 

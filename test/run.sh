@@ -70,7 +70,8 @@ expect "$(grep -o Am7 out | wc -l | tr -d ' ')" 200000 "the chords of a long wor
 # Brackets that never hold a chord.
 { repeat 200000 '['; repeat 200000 ']'; } | tr -d '\n' > brackets
 "$PROGRAM" brackets | tr -d '\n' | cmp - brackets
-"$PROGRAM" brackets --by 2 2>&1 | tr -d '\n' | cmp - brackets
+"$PROGRAM" brackets --by 2 2> err | tr -d '\n' | cmp - brackets
+expect "$(cat err)" "songsheet: no chords in brackets were found" "the warnings for empty brackets"
 
 # Many warnings, from lines that end with CR, and then from one line.
 repeat 100000 '[G]la [G C] ' | tr '\n' '\r' > many_lines
