@@ -323,6 +323,32 @@ test "a shape is known by its notes, however its name is written" with scenarios
   })
 }
 
+test "a sharp ninth or a second seventh makes another shape" with scenarios {
+  with_tool(() => {
+    input = "[E7#9sus4]One [E7sus4#9]two [E7#9(no3)]three [E7(no3)#9]four [Cdim7(maj7)]five\n"
+    expect run_command("--from E --knows 'E7sus4,E7(no3),Cdim(maj7)' --mark --max-capo 0", input)
+      == printed([
+        "Key: E",
+        "Capo: none",
+        "Unfamiliar shapes: E7#9sus4*, E7#9(no3)*, Cdim7(maj7)*",
+        "",
+        "E7#9sus4* E7sus4#9* E7#9(no3)* E7(no3)#9* Cdim7(maj7)*",
+        "One       two       three      four       five",
+      ])
+    diminished = "[Cdim7(maj7)]One [C]two\n"
+    expect run_command("--from C --knows C,Cdim7 --easy --max-capo 0", input: diminished)
+      == printed([
+        "Key: C",
+        "Capo: none",
+        "Unfamiliar shapes: none",
+        "Easier shapes: Cdim7 for Cdim7(maj7)",
+        "",
+        "Cdim7 C",
+        "One   two",
+      ])
+  })
+}
+
 test "a mistake in the capo's options is refused" with scenarios {
   with_tool(() => {
     expect run_command("grace.txt --knows G,em") == refused(2, "--knows: \"em\" isn't a chord")
