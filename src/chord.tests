@@ -1,4 +1,4 @@
-import ./notation { Notation }
+import ./notation { Extra, Kind, Notation }
 
 fn tones(name: Str) -> List<Int> {
   chord = parse(name) else panic("{name} isn't a chord")
@@ -50,6 +50,17 @@ test "a name that's put together from the usual parts is a chord" (written: Nota
 
 test "a chord has the notes that its name gives, and no others" (written: Notation) {
   expect_tones([written.name()], written.tones())
+}
+
+test "any two extras give their notes to any kind of chord, in either order" (drawn: Notation) {
+  for kind in Kind.all {
+    for first in Extra.all {
+      for second in Extra.all {
+        written = Notation { ..drawn, kind, extras: [first, second, none] }
+        expect_tones([written.name()], written.tones())
+      }
+    }
+  }
 }
 
 test "words and labels aren't chords" {

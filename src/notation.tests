@@ -1,14 +1,16 @@
 // Writes chords' names from their parts, in the ways that songbooks do. It uses none of the
 // program's code.
 
-// Tones are in semitones above the root.
-pub table Kind     | names: Str                    | tones: [Int] {
+// Tones are in semitones above the root. A name asks for some `outright`, and no extra replaces
+// those.
+pub table Kind     | names: Str                    | tones: [Int]           | outright: [Int] = [] {
   major            | ""                            | [0, 4, 7]
   minor            | "m min Min - – −"             | [0, 3, 7]
-  second           | "2 sus2"                      | [0, 2, 7]
-  minor_second     | "m2 -2 madd2"                 | [0, 2, 3, 7]
+  second           | "2 sus2"                      | [0, 2, 7]              | [2]
+  minor_second     | "m2 -2 madd2"                 | [0, 2, 3, 7]           | [2]
   minor_fourth     | "m4 min4 madd4"               | [0, 3, 5, 7]
   sixth            | "6"                           | [0, 4, 7, 9]
+  six_nine         | "69 6/9"                      | [0, 2, 4, 7, 9]        | [2]
   minor_sixth      | "m6 -6"                       | [0, 3, 7, 9]
   seventh          | "7"                           | [0, 4, 7, 10]
   minor_seventh    | "m7 mi7 Min7 -7 –7"           | [0, 3, 7, 10]
@@ -21,8 +23,12 @@ pub table Kind     | names: Str                    | tones: [Int] {
   thirteenth       | "13"                          | [0, 2, 4, 7, 9, 10]
   major_thirteenth | "maj13 ma13"                  | [0, 2, 4, 7, 9, 11]
   suspended        | "sus sus4 Sus4 4"             | [0, 5, 7]
-  both_suspended   | "sus2sus4 sus24"              | [0, 2, 5, 7]
+  both_suspended   | "sus2sus4 sus24"              | [0, 2, 5, 7]           | [2]
   diminished       | "dim Dim °"                   | [0, 3, 6]
+  diminished_7     | "dim7 °7 o7"                  | [0, 3, 6, 9]
+  diminished_9     | "dim9 °9"                     | [0, 2, 3, 6, 9]
+  diminished_major | "dimM7 dim7M °Δ7 dim(maj7)"   | [0, 3, 6, 11]
+  altered          | "alt 7alt"                    | [0, 1, 3, 4, 6, 8, 10] | [3]
   augmented        | "aug Aug +"                   | [0, 4, 8]
 }
 
@@ -39,6 +45,10 @@ pub table Extra | names: Str                      | tone: Int? | replaces: [Int]
   flat_13       | "b13,b6,addb13,addb6"           | 8
   added_9       | "add9,add2,Add9,add 9"          | 2
   added_b9      | "addb9"                         | 1
+  added_sharp_9 | "add#9"                         | 3
+  suspended_2   | "sus2"                          | 2          | [3, 4]
+  suspended_4   | "sus4,sus"                      | 5          | [3, 4]
+  major_seventh | "maj7,M7,Δ,Δ7,7M"               | 11         | [10]
   no_third      | "no3,no3rd,no 3,omit3,omit 3rd" | none       | [3, 4]
   no_fifth      | "no5,no5th,omit5"               | none       | [7]
 }
@@ -91,12 +101,10 @@ pub fn Notation.name(self) -> Text {
   if @bass is some(bass) { "{upper}/{@signed(bass.text)}" } else { upper }
 }
 
+// Every note that a part asks for is there, so the order of the extras makes no difference.
 pub fn Notation.tones(self) -> List<Int> {
-  var tones = @kind.tones.list()
-  for extra in @extras.filter_map(extra => extra) {
-    tones.retain(tone => not extra.replaces.has(tone))
-    if extra.tone is some(tone) { tones.push_unique(tone) }
-  }
-
-  tones.sorted()
+  extras = @extras.filter_map(extra => extra)
+  asked_for = @kind.outright.list() + extras.filter_map(extra => extra.tone)
+  kept = @kind.tones.filter(tone => not extras.any(extra => extra.replaces.has(tone)))
+  Set.of(asked_for + kept).keys().sorted()
 }
