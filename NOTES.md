@@ -1,7 +1,8 @@
 # Notes
 
 ## Open questions
-None.
+- Does `C7(maj7)` have both sevenths, as `Cdim7(maj7)` does? For now it's Cmaj7, since songbooks write
+  `Cm7(maj7)` and `Cm9(maj7)` for chords that have only the major one.
 
 ## Rules that always hold
 1. Each chord starts above its own syllable, even after the line is wrapped.
@@ -29,6 +30,7 @@ None.
     themselves. This doesn't apply if the word has a chord on its first letter.
 15. A chord that's named as minor never gets a major stand-in, unless its bass is the major third.
     One shape has one stand-in throughout a song, whatever its names.
+16. Two names, such as A#m7 and Bbmin7, are one shape just when their root, bass and notes are the same.
 
 ## Other rules
 - A bracket holds one chord, with a capital root and bass.
@@ -56,8 +58,10 @@ None.
 - A bass that's the chord's third or fifth is spelled as that, as in C#/E# and A7b5/Eb, unless it
   needs a double sign.
 - A shifted F#b5 is printed with parentheses, as G(b5), since Gb5 is another chord.
-- Two names for the same root, bass and tones, such as A#m7 and Bbmin7, are one shape. An unfamiliar
-  shape counts once, however often it's played.
+- An unfamiliar shape counts once, however often it's played.
+- A name has every note that it asks for, in whichever order: E7#9sus4 keeps its sharp ninth, and Csus2(b9)
+  its second. A b9 or #9 replaces only the ninth that comes with a 9, 11 or 13, as in C13b9.
+- Cdim7(maj7) has both sevenths, while Cdim(maj7) and Cdim7M have only the major one.
 - A 9, 11 or 13 in parentheses or after a slash adds just that note, so C(9) is Cadd9, and C7(13) is
   C13 without its ninth. C2 and C4 are suspended, but Cm2 and Cm4 keep their third.
 - The heading names each unfamiliar shape by its first chord, printed as a shifted one would be. So a

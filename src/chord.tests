@@ -148,6 +148,13 @@ test "extensions, alterations and omissions give their tones" {
   expect_tones(["Csus24", "CSus2Sus4"], [0, 2, 5, 7])
 }
 
+test "a major seventh joins a diminished one, and replaces a minor one" {
+  expect_tones(["Cdim7(maj7)", "Cdim7maj7", "Co7M7", "C°7Δ", "Cdim(maj7,7)"], [0, 3, 6, 9, 11])
+  expect_tones(["Cdim(maj7)", "CdimΔ7", "C°7M"], [0, 3, 6, 11])
+  expect_tones(["Cdim(maj9)", "Cdim△9"], [0, 2, 3, 6, 11])
+  expect_tones(["Cm9(maj7)", "Cm(maj9)"], [0, 2, 3, 7, 11])
+}
+
 test "a sign after the root's own is set apart from it" {
   expect parse("F#b5")?.text() == "F#(b5)"
   expect parse("B♭♯9")?.text() == "Bb(♯9)"

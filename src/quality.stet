@@ -43,47 +43,49 @@ pub fn has_diminished_7(tones: Tones) -> Bool {
 // that.
 const any_seventh = 10
 
-// A word that `opens` can only come first. A word's spellings are separated by spaces.
-table Word | spellings: Str | adds: [Int] | removes: [Int] = [] | seventh: Int? = none
-    | opens: Bool = false {
-  minor           | "m mi min -"              | [3]              | [4]    | _ | true
-  minor_9         | "-9"                      | [3, 10, 2]       | [4]    | _ | true
-  minor_13        | "-13"                     | [3, 10, 2, 9]    | [4]    | _ | true
-  diminished      | "dim ° º"                 | [3, 6]           | [4, 7] | 9 | true
-  diminished_7    | "o7"                      | [3, 6, 10]       | [4, 7] | 9 | true
-  half_diminished | "ø Ø"                     | [3, 6, 10]       | [4, 7] | _ | true
-  power           | "5"                       | []               | [4]    | _ | true
-  augmented_9     | "+9"                      | [8, 10, 2]       | [7]    | _ | true
-  major           | "maj Maj MAJ M"           | []               | _      | 11
-  major_7         | "ma7 #7 Δ ∆ △ ^"          | [10]             | _      | 11
-  major_9         | "ma9"                     | [10, 2]          | _      | 11
-  major_11        | "ma11"                    | [10, 2, 5]       | _      | 11
-  major_13        | "ma13"                    | [10, 2, 9]       | _      | 11
-  sixth           | "6 add6 add13"            | [9]
-  six_nine        | "69"                      | [9, 2]
-  dominant_7      | "7"                       | [10]
-  ninth           | "9"                       | [10, 2]
-  eleventh        | "11"                      | [10, 2, 5]
-  thirteenth      | "13"                      | [10, 2, 9]
-  second          | "2"                       | [2]              | [4]
-  fourth          | "4"                       | [5]              | [4]
-  suspended_2     | "sus2"                    | [2]              | [3, 4]
-  suspended_4     | "sus4 sus"                | [5]              | [3, 4]
-  suspended_2_4   | "sus24"                   | [2, 5]           | [3, 4]
-  added_9         | "add9 add2"               | [2]
-  added_flat_9    | "addb9"                   | [1]
-  added_sharp_9   | "add#9"                   | [3]
-  added_11        | "add11 add4"              | [5]
-  flat_5          | "b5 -5"                   | [6]              | [7]
-  sharp_5         | "#5 +5 + aug"             | [8]              | [7]
-  flat_9          | "b9 -9"                   | [1]              | [2]
-  sharp_9         | "#9 +9"                   | [3]              | [2]
-  sharp_11        | "#11 +11 #4 add#11 add#4" | [6]
-  flat_13         | "b13 -13 b6 addb13 addb6" | [8]
-  altered         | "alt"                     | [10, 1, 3, 6, 8] | [7]
-  no_third        | "no3 no3rd omit3 omit3rd" | []               | [3, 4]
-  no_fifth        | "no5 no5th omit5 omit5th" | []               | [7]
-  footnote        | "*"                       | []
+// A note that a word `adds` is always in the chord. One that it only `implies`, as 13 does the
+// ninth, is left out if any word `removes` it. So sus4 takes the third out of m7, but not the #9
+// out of 7#9. A word that `opens` can only come first. A word's spellings are separated by spaces.
+table Word | spellings: Str | adds: [Int] | implies: [Int] = [] | removes: [Int] = []
+    | seventh: Int? = none | opens: Bool = false {
+  minor           | "m mi min -"                 | []               | [3]    | [4]    | _ | true
+  minor_9         | "-9"                         | [10]             | [3, 2] | [4]    | _ | true
+  minor_13        | "-13"                        | [10, 9]          | [3, 2] | [4]    | _ | true
+  diminished      | "dim ° º"                    | [6]              | [3]    | [4, 7] | 9 | true
+  diminished_7    | "o7"                         | [6, 10]          | [3]    | [4, 7] | 9 | true
+  half_diminished | "ø Ø"                        | [6, 10]          | [3]    | [4, 7] | _ | true
+  power           | "5"                          | []               | _      | [4]    | _ | true
+  augmented_9     | "+9"                         | [8, 10]          | [2]    | [7]    | _ | true
+  major           | "maj Maj MAJ M"              | []               | _      | _      | 11
+  major_7         | "ma7 #7 Δ ∆ △ ^ Δ7 ∆7 △7 ^7" | [10]             | _      | _      | 11
+  major_9         | "ma9 Δ9 ∆9 △9 ^9"            | [10]             | [2]    | _      | 11
+  major_11        | "ma11 Δ11 ∆11 △11 ^11"       | [10, 5]          | [2]    | _      | 11
+  major_13        | "ma13 Δ13 ∆13 △13 ^13"       | [10, 9]          | [2]    | _      | 11
+  sixth           | "6 add6 add13"               | [9]
+  six_nine        | "69"                         | [9, 2]
+  dominant_7      | "7"                          | [10]
+  ninth           | "9"                          | [10]             | [2]
+  eleventh        | "11"                         | [10, 5]          | [2]
+  thirteenth      | "13"                         | [10, 9]          | [2]
+  second          | "2"                          | [2]              | _      | [4]
+  fourth          | "4"                          | [5]              | _      | [4]
+  suspended_2     | "sus2"                       | [2]              | _      | [3, 4]
+  suspended_4     | "sus4 sus"                   | [5]              | _      | [3, 4]
+  suspended_2_4   | "sus24"                      | [2, 5]           | _      | [3, 4]
+  added_9         | "add9 add2"                  | [2]
+  added_flat_9    | "addb9"                      | [1]
+  added_sharp_9   | "add#9"                      | [3]
+  added_11        | "add11 add4"                 | [5]
+  flat_5          | "b5 -5"                      | [6]              | _      | [7]
+  sharp_5         | "#5 +5 + aug"                | [8]              | _      | [7]
+  flat_9          | "b9 -9"                      | [1]              | _      | [2]
+  sharp_9         | "#9 +9"                      | [3]              | _      | [2]
+  sharp_11        | "#11 +11 #4 add#11 add#4"    | [6]
+  flat_13         | "b13 -13 b6 addb13 addb6"    | [8]
+  altered         | "alt"                        | [10, 1, 3, 6, 8] | _      | [7]
+  no_third        | "no3 no3rd omit3 omit3rd"    | []               | _      | [3, 4]
+  no_fifth        | "no5 no5th omit5 omit5th"    | []               | _      | [7]
+  footnote        | "*"                          | []
 }
 
 // Other ways to write a part of a word, each with the way that the table has it.
@@ -180,15 +182,31 @@ pub fn meaning_of(quality: Str) -> Meaning? {
   }
 }
 
+// Whether it's a diminished chord with a seventh besides any major one, as dim7(maj7) is. Each
+// "maj" takes one number for itself, so dim(maj7) and dim7M aren't.
+fn names_diminished_7(words: [Word]) -> Bool {
+  words.first() is some(:diminished | :diminished_7)
+    and words.count(word => word.adds.has(any_seventh) and word.seventh != 11)
+      > words.count(word => word is :major)
+}
+
 fn tones_of(words: [Word]) -> Tones {
   var tones = [false; 12], seventh = any_seventh
   for tone in [0, 4, 7] { tones[tone] = true }
   for word in words {
+    for tone in word.implies { tones[tone] = true }
+  }
+
+  for word in words {
     for tone in word.removes { tones[tone] = false }
+  }
+
+  for word in words {
     for tone in word.adds { tones[tone] = true }
     seventh = word.seventh else seventh
   }
 
   if replace(edit tones[any_seventh], false) { tones[seventh] = true }
+  if names_diminished_7(words) { tones[9] = true }
   tones
 }
