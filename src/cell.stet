@@ -65,7 +65,12 @@ fn chord_label(change: Change) -> Label {
 
 // One letter of the lyric, with its accents, and the chord that starts on it. The two share a cell
 // so that nothing can move one without the other. A chord with no syllable has an empty letter.
-pub data Cell { letter: Label, chord: Label? = none, source: ProofOnly<Span> }
+pub type Cell {
+  pub readonly letter: Label,
+  pub readonly chord: Label? = none,
+  pub readonly source: ProofOnly<Span>,
+}
+  claim if @letter.text.is_empty() { @chord is not none }
 
 // The bytes of the lyric that a cell shows.
 pub spec data Span { start: Int, end: Int }
