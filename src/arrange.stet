@@ -55,6 +55,7 @@ spec fn is_moved_or_eased(
     not player.known.has(moved)
       and player.known.has(shape_of(shown))
       and stand_in.is_safe_for(shape_of(shown), moved)
+      and stand_in.keeps_minor(shape_of(shown), moved, context)
   } else {
     transpose.has_moved(shown, chord, semitones)
   }
@@ -355,6 +356,39 @@ pub fn arrange(song: Song, request: Request) -> Arrangement? {
   }
 
   eased
+}
+
+spec fn stays_minor(shown: Chord, chord: Chord) -> Bool {
+  if chord.says_minor and shown.tones[4] {
+    chord.bass is some(bass) and bass.pitch() == (chord.root.pitch() + 4).floor_mod(12)
+  }
+}
+
+spec fn song_stays_minor(shown: Song, song: Song) -> Bool {
+  shown.lines.size == song.lines.size and every at, line in song.lines {
+    shown.lines[at].changes.size == line.changes.size and every index, change in line.changes {
+      stays_minor(shown.lines[at].changes[index].chord, change.chord)
+    }
+  }
+}
+
+// A chord that's named as minor is never played with a major third, unless that's its bass.
+pub proof fn minor_chords_stay_minor(song: Song, request: Request) {
+  claim if arrange(song, request) returns some(arranged) {
+    song_stays_minor(arranged.song, song)
+  } by {
+    if arrange(song, request) returns some(arranged) {
+      semitones = distance(arranged.old_key, arranged.key) - (arranged.capo?.fret else 0)
+      if request.player is some(player) and player.wants_stand_ins {
+        minor_shapes = stand_in.minor_shapes_in(song, arranged.old_key)
+        context = Context { key: arranged.capo?.key else arranged.key, minor_shapes }
+        every_chord_is_counted(song.lines)
+        easing_keeps_minor(arranged.song, song, arranged.old_key, semitones, player, context)
+      } else {
+        moving_keeps_minor(arranged.song, song, semitones)
+      }
+    }
+  }
 }
 
 // The song with a star on each chord whose shape the heading lists as unfamiliar.

@@ -26,6 +26,7 @@ pub spec fn stands_in(
 ) -> Bool {
   player.known.has(shape_of(shown))
     and stand_in.is_safe_for(shape_of(shown), shape_of(chord))
+    and stand_in.keeps_minor(shape_of(shown), shape_of(chord), context)
     and (any at, listed in player.listed {
       stand_in.is_chosen(at, shape_of(chord), player.known, context)
         and shape_of(shown) == shape_of(listed)

@@ -175,6 +175,8 @@ pub data Meaning { tones: Tones, says_minor: Bool }
 
 // Returns none if `quality` isn't part of a chord's name.
 pub fn meaning_of(quality: Str) -> Meaning? {
+  claim if result is some(meaning) and meaning.says_minor { not meaning.tones[4] }
+
   words = try read_words(in_plain_spelling(quality))
   Meaning {
     tones: tones_of(words),
@@ -191,17 +193,24 @@ fn names_diminished_7(words: [Word]) -> Bool {
 }
 
 fn tones_of(words: [Word]) -> Tones {
+  claim if words.any(word => word.removes.has(4)) { not result[4] }
+
   var tones = [false; 12], seventh = any_seventh
   for tone in [0, 4, 7] { tones[tone] = true }
   for word in words {
     for tone in word.implies { tones[tone] = true }
   }
 
-  for word in words {
+  for at, word in words {
+    invariant if words[..at].any(done => done.removes.has(4)) { not tones[4] }
+
     for tone in word.removes { tones[tone] = false }
   }
 
   for word in words {
+    invariant if words.any(other => other.removes.has(4)) { not tones[4] }
+    invariant 9 <= seventh <= 11
+
     for tone in word.adds { tones[tone] = true }
     seventh = word.seventh else seventh
   }

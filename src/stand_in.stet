@@ -14,6 +14,10 @@ pub fn Context.shifted(self, semitones: Int) -> Context {
 }
 
 pub fn from_key_note(shape: Shape, key: Key) -> Shape {
+  claim result.root == (shape.root - key.tonic().pitch()).floor_mod(12)
+  claim result.bass == (shape.bass - key.tonic().pitch()).floor_mod(12)
+  claim result.tones == shape.tones
+
   tonic = key.tonic().pitch()
   Shape { ..shape, root: note.raise(shape.root, -tonic), bass: note.raise(shape.bass, -tonic) }
 }
@@ -101,6 +105,13 @@ pub spec fn is_safe_for(other: Shape, shape: Shape) -> Bool {
     }
 }
 
+// Whether `other` brings no major third to a shape that's named as minor, unless that's its bass.
+pub spec fn keeps_minor(other: Shape, shape: Shape, context: Context) -> Bool {
+  if context.minor_shapes.has(from_key_note(shape, context.key)) and other.tones[4] {
+    shape.tones[4] or shape.bass == (shape.root + 4).floor_mod(12)
+  }
+}
+
 fn is_simpler(other: Shape, shape: Shape) -> Bool {
   claim result == may_stand_in(other, shape)
 
@@ -144,6 +155,8 @@ pub fn find(shape: Shape, known: [Shape], context: Context) -> Int? {
   claim if result is some(at) {
     is_chosen(at, shape, known, context) and is_safe_for(known[at], shape)
   }
+
+  claim if result is some(at) { keeps_minor(known[at], shape, context) }
 
   // A stand-in never brings in one third against the other in the bass.
   claim if result is some(at) {
