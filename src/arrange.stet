@@ -384,8 +384,6 @@ pub proof fn minor_chords_stay_minor(song: Song, request: Request) {
         context = Context { key: arranged.capo?.key else arranged.key, minor_shapes }
         every_chord_is_counted(song.lines)
         easing_keeps_minor(arranged.song, song, arranged.old_key, semitones, player, context)
-      } else {
-        moving_keeps_minor(arranged.song, song, semitones)
       }
     }
   }

@@ -47,7 +47,6 @@ proof fn only_a_chord_is_left(
   if phrase.gap < limit
       and cells[phrase.gap + 1..].find_where(cell => not cell.is_blank()) is some(blanks) {
     next = phrase.gap + 1 + blanks
-    prove next <= limit and starts_word(cells, next)
     prove not is_inside_phrase(cells, next, page_width)
   }
 }
