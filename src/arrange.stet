@@ -382,7 +382,6 @@ pub proof fn minor_chords_stay_minor(song: Song, request: Request) {
       if request.player is some(player) and player.wants_stand_ins {
         minor_shapes = stand_in.minor_shapes_in(song, arranged.old_key)
         context = Context { key: arranged.capo?.key else arranged.key, minor_shapes }
-        every_chord_is_counted(song.lines)
         easing_keeps_minor(arranged.song, song, arranged.old_key, semitones, player, context)
       }
     }

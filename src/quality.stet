@@ -117,9 +117,13 @@ fn in_plain_spelling(quality: Str) -> Text {
 // Reads the longest word that `text` begins with, and returns it with the rest of the text. A tie
 // goes to the earlier row, so that C-9 is a minor ninth and C7-9 has a flat ninth.
 fn read_word(text: Str, is_first: Bool) -> (Word, Str)? {
+  first_byte = try text.get(0)
   var found: Word? = none, size = 0
   for word in Word.all {
     if word.opens and not is_first { continue }
+
+    // Splitting the spellings is the slow part of reading a song, and few rows can match.
+    if not word.spellings.bytes.has(first_byte) { continue }
     for spelling in word.spellings.words() {
       if spelling.size > size and text.starts_with(spelling) {
         found = word

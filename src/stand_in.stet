@@ -25,13 +25,15 @@ pub fn from_key_note(shape: Shape, key: Key) -> Shape {
 // `key` is the key that the song is written in.
 pub fn minor_shapes_in(song: Song, key: Key) -> Set<Shape> {
   claim every shape: Shape {
-    result.has(shape) == any chord in song.chords() {
-      chord.says_minor and from_key_note(shape_of(chord), key) == shape
+    result.has(shape) == any line in song.lines {
+      any change in line.changes {
+        change.chord.says_minor and from_key_note(shape_of(change.chord), key) == shape
+      }
     }
   }
 
-  named_minor = song.chords().filter(chord => chord.says_minor)
-  Set.of(named_minor.map(chord => from_key_note(shape_of(chord), key)))
+  named_minor = song.lines.flat_map(line => line.changes.filter(change => change.chord.says_minor))
+  Set.of(named_minor.map(change => from_key_note(shape_of(change.chord), key)))
 }
 
 spec fn may_stand_in(other: Shape, shape: Shape) -> Bool {
