@@ -383,6 +383,9 @@ pub proof fn minor_chords_stay_minor(song: Song, request: Request) {
         minor_shapes = stand_in.minor_shapes_in(song, arranged.old_key)
         context = Context { key: arranged.capo?.key else arranged.key, minor_shapes }
         easing_keeps_minor(arranged.song, song, arranged.old_key, semitones, player, context)
+      } else {
+        // This keeps the search short.
+        moving_keeps_minor(arranged.song, song, semitones)
       }
     }
   }

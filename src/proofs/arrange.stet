@@ -112,6 +112,11 @@ proof fn easing_fits_counts(
   capo.easing_leaves_count(chords_in(eased.lines), chords_in(played.lines), player, context)
 }
 
+proof fn moving_keeps_minor(moved: Song, song: Song, semitones: Int) {
+  require song_has_moved(moved, song, semitones)
+  claim song_stays_minor(moved, song)
+}
+
 // A chord and its key move together, so a shape is named as minor in every key or in none.
 proof fn easing_keeps_minor(
   shown: Song,
