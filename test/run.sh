@@ -67,6 +67,14 @@ done
 repeat 200000 '[Am7]o' | tr -d '\n' | "$PROGRAM" > out
 expect "$(grep -o Am7 out | wc -l | tr -d ' ')" 200000 "the chords of a long word"
 
+# One endless run of chords, whose last goes with its word.
+{ repeat 200000 '[Am7]'; echo 'o[G]ne'; } | tr -d '\n' | "$PROGRAM" > out
+expect "$(tail -n 2 out | tr '\n' /)" "Am7 G/o---ne/" "the end of a long run"
+
+# One line in which every word has a chord before its space, and no row has room for two.
+repeat 100000 '[G] down ' | tr -d '\n' | "$PROGRAM" --width 10 > out
+expect "$(paste - - < out | uniq -c | tr -s ' \t' ' ' | sed 's/^ //')" "100000 G down" "the rows of chords before spaces"
+
 # Brackets that never hold a chord.
 { repeat 200000 '['; repeat 200000 ']'; } | tr -d '\n' > brackets
 "$PROGRAM" brackets | tr -d '\n' | cmp - brackets
