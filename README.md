@@ -168,8 +168,9 @@ the whole song for the wrong key.
 - **Stand-ins** (stand_in.stet, easy.stet, arrange.stet). With `--easy`, each chord gets the stand-in that
   the rules in "Easier shapes" pick, and stays if they pick none. A stand-in is a shape that the player
   knows, on the chord's root. Leaving the bass aside, it adds no note except a third to a chord that had
-  none. It never adds a minor third over a major third in the bass, or the reverse. A chord that the
-  player knows is never replaced, and nor is any without `--easy`.
+  none. It never adds a minor third over a major third in the bass, or the reverse. A chord that's named
+  as minor is never played with a major third, unless that's its bass. A chord that the player knows is
+  never replaced, and nor is any without `--easy`.
 - **The capo** (arrange.stet, capo.stet, main.stet). It's never above `--max-capo`, or else fret 7. No fret
   within that limit leaves fewer unfamiliar shapes, and a tie goes to the lowest. With `--easy`, shapes are
   counted once the stand-ins are in, and a tie goes first to the fret where the fewest are replaced.
@@ -185,16 +186,16 @@ the whole song for the wrong key.
   the next chord is on the same one. No letter or name that's drawn has an ASCII control character.
 - **Wrapping** (layout.stet). A chord and its letter start in the same column of the same row. A chord
   never touches a later chord, and letters never overlap. Nothing is lost or reordered, and only a row's
-  first letter or chord can pass the page's edge. It isn't proved that a word that fits stays whole, only
-  that the place that's chosen to end a row is after a space, if there's one within reach.
+  first letter or chord can pass the page's edge. A word that fits on a row with its own chords is never
+  cut. A chord that's typed before it as in `gently [G7] down` shares its row whenever the two fit on one.
 - **Drawing** (sheet.stet). Each chord and letter is printed in the column that it was given. The sheet
   has every row in order, with its chords directly above its words.
 - **Warnings** (main.stet, stray.stet). They're printed only after the whole sheet has been written,
   and only by a run that goes on to exit with 0. None has an ASCII control character.
 
 ## What's only tested
-- Which names are chords or keys, what signs such as ♯ and ♭ mean, and which notes a name stands for,
-  and so which names are the same shape.
+- Which names are chords or keys, what signs such as ♯ and ♭ mean, which names say minor, and which
+  notes a name stands for, and so which names are the same shape.
 - That the rest of a name, such as `min7`, keeps the form in which it was typed.
 - Guessing the key, which can be wrong for a song that changes key, begins or ends away from its home
   chord, or is only a short loop.
@@ -205,8 +206,9 @@ the whole song for the wrong key.
 - Which characters are spaces, where tabs stop, and what's shown for a letter or a name that has a
   control character.
 - That words move apart no further than their chords need, and which gaps get hyphens.
-- That a row is filled before it's wrapped and ends at the chosen place, and where a word is cut.
-- Which brackets get a warning, and their line numbers.
+- That a row is filled before it's wrapped and ends at the chosen place, and where a run of chords or a
+  word that's too long is broken.
+- Which brackets get a warning, their line numbers, and the warning for a song with no chords.
 - The rest of main.stet: reading the options and the file, passing the song from each step to the
   next, which options turn stars and warnings on, messages and exit codes.
 - That the command doesn't crash or hang, on damaged input or on very long songs.
