@@ -213,10 +213,10 @@ the whole song for the wrong key.
   next, which options turn stars and warnings on, messages and exit codes.
 - That the command doesn't crash or hang, on damaged input or on very long songs.
 
-Tests also read generated sheets back as a singer would (src/reading.tests). Their songs have several
+Tests also read generated sheets back as a singer would (src/models/reading.tests). Their songs have several
 lines, tabs, accents, wide letters and hyphens, and go through the whole command with a shift and a capo.
-Others put chords' names together from their parts (src/notation.tests), and check their notes.
-Warnings, stand-ins and stars are compared with slow models' (src/brackets.tests, src/beginner.tests),
+Others put chords' names together from their parts (src/models/notation.tests), and check their notes.
+Warnings, stand-ins and stars are compared with slow models' (src/models/brackets.tests, src/models/beginner.tests),
 sheets are compared with and without `--mark`, and songs are saved with each line ending.
 
 No rule rests on a check at run time. Indexes and sums that aren't proved safe are guarded there.

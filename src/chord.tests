@@ -1,4 +1,4 @@
-import ./notation { Extra, Kind, Notation }
+import ./models/notation { Extra, Kind, Notation }
 
 fn tones(name: Str) -> List<Int> {
   chord = parse(name) else panic("{name} isn't a chord")

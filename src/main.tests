@@ -1,8 +1,8 @@
 // These tests run the real main on a simulated machine.
 import server/scenarios { CommandResult, run_command }
-import ./beginner { Grip, Scale }
-import ./brackets { Token }
-import ./reading { Ending, Piece }
+import ./models/beginner { Grip, Scale }
+import ./models/brackets { Token }
+import ./models/reading { Ending, Piece }
 
 const grace = "A[G]mazing [G7]grace, how [C]sweet the [G]sound\n"
 

@@ -1,5 +1,5 @@
 import unicode
-import ./reading { Piece }
+import ./models/reading { Piece }
 import ./song
 
 fn drawn(text: Str, width: PageWidth = 80) -> List<Text> {

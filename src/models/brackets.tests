@@ -1,5 +1,5 @@
-// Makes up songs that are full of brackets, and says which need a warning. It uses none of the
-// program's code.
+// A model of the warnings. It makes up songs that are full of brackets, and says which need one. It
+// uses none of the program's code.
 
 type Role = name | word | cut | bracket
 

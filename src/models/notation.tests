@@ -1,5 +1,5 @@
-// Writes chords' names from their parts, in the ways that songbooks do. It uses none of the
-// program's code.
+// A model of chords' names. It writes them from their parts, in the ways that songbooks do. It uses
+// none of the program's code.
 
 // Tones are in semitones above the root. A name asks for some `outright`, and no extra replaces
 // those.

@@ -1,4 +1,5 @@
-// Makes up songs, and reads their sheets back by eye. It uses none of the program's code.
+// A model of a singer. It makes up songs, and reads their sheets back by eye. It uses none of the
+// program's code.
 
 // Chords begin with capitals and the words have none, so a reader can tell their lines apart.
 pub table Piece | text: Str | is_chord: Bool = false {
