@@ -1,10 +1,8 @@
-import ./key { Key }
+import ./named { key_named }
 
 fn player(known: Str, max_fret: Fret = 11) -> Player { Player(chord.parse_list(known), max_fret) }
 
-fn in_c_major() -> Context {
-  Context { key: Key { signature: 0, mode: :major }, minor_shapes: Set() }
-}
+fn in_c_major() -> Context { Context { key: key_named("C"), minor_shapes: Set() } }
 
 // The key matters only to stand-ins.
 fn fret_for(names: Str, known: Str, max_fret: Fret = 11) -> Fret {

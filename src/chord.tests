@@ -1,9 +1,9 @@
 import ./models/notation { Extra, Kind, Notation }
+import ./named { chord_named }
 
 fn tones(name: Str) -> List<Int> {
-  chord = parse(name) else panic("{name} isn't a chord")
   var found = List<Int>()
-  for tone, sounds in chord.tones {
+  for tone, sounds in chord_named(name).tones {
     if sounds { found.push(tone) }
   }
 
@@ -41,8 +41,7 @@ test "a chord's name is printed as it was read" {
 }
 
 test "a name that's put together from the usual parts is a chord" (written: Notation) {
-  name = written.name()
-  chord = parse(name) else panic("{name} isn't a chord")
+  chord = chord_named(written.name())
   expect chord.root.pitch() == written.root.pitch
   expect chord.quality == written.quality()
   expect chord.bass?.pitch() == written.bass?.pitch

@@ -2,7 +2,7 @@
 import server/scenarios { CommandResult, run_command }
 import ./models/beginner { Grip, Scale }
 import ./models/brackets { Token }
-import ./models/reading { Ending, Piece }
+import ./models/reading { Ending, NarrowPage, Piece }
 
 const grace = "A[G]mazing [G7]grace, how [C]sweet the [G]sound\n"
 
@@ -705,7 +705,6 @@ fn key_above_g(semitones: Int) -> Text { usual_keys[(7 + semitones).floor_mod(12
 const shapes = ["C", "D", "A#", "Bm7b5", "Dbm7b5", "Am7b5", "C/G", "Gb/Db"]
 
 type KnownShape = Int where 0 <= it < 8
-type NarrowPage = Int where 1 <= it <= 30
 
 fn warnings_for(lines: [List<Piece>]) -> Text {
   if reading.chord_names(lines).is_empty() { no_chords_warning } else { "" }

@@ -1,5 +1,5 @@
 import unicode
-import ./models/reading { Piece }
+import ./models/reading { NarrowPage, Piece }
 import ./song
 
 fn drawn(text: Str, width: PageWidth = 80) -> List<Text> {
@@ -107,8 +107,6 @@ test "a chord that's wider than the page is printed whole" {
 test "an indent gives way to the first word" { expect drawn("      hello", 8) == ["hello"] }
 
 test "the widest page doesn't wrap" { expect drawn("[G]la la", Int.max_value()) == ["G", "la la"] }
-
-type NarrowPage = Int where 1 <= it <= 30
 
 fn expect_read_back(lines: [List<Piece>], width: PageWidth) {
   sheet = draw(song.parse(reading.song_text(lines)), width)

@@ -1,10 +1,11 @@
 import ./chord
+import ./named { chord_named, key_named }
 
 // Returns the name of the stand-in, as it's listed.
 fn stand_in_for(name: Str, known: Str, key: Str = "C") -> Text? {
   listed = chord.parse_list(known)
-  shape = chord.shape_of(chord.parse(name) else panic("{name} isn't a chord"))
-  played_in = Key.read(key) else panic("{key} isn't a key")
+  shape = chord.shape_of(chord_named(name))
+  played_in = key_named(key)
   minor_shapes = minor_shapes_in(song.parse("[{name}]"), played_in)
   "{listed[try find(shape, listed.map(chord.shape_of), Context { key: played_in, minor_shapes })]}"
 }

@@ -1,5 +1,7 @@
+import ./named { key_named }
+
 fn shifted(names: Str, semitones: Int, key_name: Str) -> Text {
-  new_key = Key.read(key_name) else panic("{key_name} isn't a key")
+  new_key = key_named(key_name)
   chord.parse_list(names).map(found => "{shift(found, semitones, new_key)}").join(" ")
 }
 

@@ -18,6 +18,8 @@ pub table Piece | text: Str | is_chord: Bool = false {
   label         | "[x2]"
 }
 
+pub type NarrowPage = Int where 1 <= it <= 30
+
 pub fn song_text(lines: [List<Piece>]) -> Text {
   lines.map(pieces => pieces.map(as_typed).join("") + "\n").join("")
 }
