@@ -1,65 +1,41 @@
+import ./models/guitar { Grip, Step, all_up, sharp_names }
 import ./song
 
-// A model in which a chord is only numbers and a suffix. It shares no arithmetic with the program.
-type Step = Int where 0 <= it < 12
-type Kind = major | minor | seventh | over_third
-data Played { root: Step, kind: Kind }
+// With few kinds of chord, a player often knows some of a song's.
+type Common = Int where 0 <= it < 4
 
-const sharp_names = ["C", "C#", "D", "D#", "E", "F", "F#", "G", "G#", "A", "A#", "B"]
-
-fn Played.up(self, semitones: Int) -> Played {
-  Played { ..self, root: (@root + semitones).floor_mod(12) }
+fn common_grips(drawn: [(Step, Common)]) -> List<Grip> {
+  kinds = ["C", "Cm", "C7", "C/E"]
+  drawn.map(((root, kind)) => Grip.read(kinds[kind]).up(root))
 }
 
-fn Played.name(self) -> Text {
-  root = sharp_names[@root]
-  match @kind {
-    :major => root
-    :minor => "{root}m"
-    :seventh => "{root}7"
-    :over_third => "{root}/{sharp_names[(@root + 4) % 12]}"
-  }
+fn parsed(grips: [Grip]) -> List<Chord> {
+  chord.parse_list(grips.map(grip => grip.name()).join(" "))
 }
 
-fn parsed(chords: [Played]) -> List<Chord> {
-  chord.parse_list(chords.map(played => played.name()).join(" "))
-}
-
-fn shapes(chords: [Played]) -> List<chord.Shape> { parsed(chords).map(chord.shape_of) }
-
-fn to_learn(chords: [Played], known: [Played], semitones: Int) -> List<Played> {
-  var unknown = List<Played>()
-  for played in chords {
-    if not known.has(played.up(semitones)) { unknown.push_unique(played.up(semitones)) }
-  }
-
-  unknown
-}
+fn shapes(grips: [Grip]) -> List<chord.Shape> { parsed(grips).map(chord.shape_of) }
 
 test "the advice matches a search of every fret" (
-  first: Played,
-  others: List<Played>,
-  known: List<Played>,
+  first: (Step, Common),
+  others: List<(Step, Common)>,
+  drawn_known: List<(Step, Common)>,
   semitones: i8,
   max_fret: Fret,
 ) {
-  chords = [first] + others
-  counts = List.filled_by(max_fret + 1, fret => to_learn(chords, known, Int(semitones) - fret).size)
-  fret = counts.find(counts.min() else panic("fret 0 is always tried"))
-    else panic("the least is one of them")
+  grips = common_grips([first] + others)
+  known = common_grips(drawn_known)
+  fret = guitar.best_fret(all_up(grips, semitones), known, max_fret)
+  played = all_up(grips, Int(semitones) - fret)
 
-  written = song.parse(chords.map(played => "[{played.name()}]la").join("\n"))
+  written = song.parse(grips.map(grip => "[{grip.name()}]la").join("\n"))
   request = Request { shift: :by_semitones(semitones), player: Player(parsed(known), max_fret) }
-
   arranged = arrange(written, request) else panic("the song has a chord")
   advice = arranged.capo else panic("there's a player")
 
   expect advice.fret == fret
-  expect advice.unfamiliar.map(chord.shape_of)
-    == shapes(to_learn(chords, known, Int(semitones) - fret))
+  expect advice.unfamiliar.map(chord.shape_of) == shapes(guitar.to_learn(played, known))
   shown = arranged.song.lines.flat_map(line => line.changes.map(change => change.name)).join(" ")
-  expect chord.parse_list(shown).map(chord.shape_of)
-    == shapes(chords.map(played => played.up(Int(semitones) - fret)))
+  expect chord.parse_list(shown).map(chord.shape_of) == shapes(played)
 }
 
 // Returns the last chord on the sheet, for a player who knows every major and minor chord.

@@ -1,7 +1,8 @@
 // These tests run the real main on a simulated machine.
 import server/scenarios { CommandResult, run_command }
-import ./models/beginner { Grip, Scale }
+import ./models/beginner
 import ./models/brackets { Token }
+import ./models/guitar { Grip, Scale, all_up }
 import ./models/reading { Ending, NarrowPage, Piece }
 
 const grace = "A[G]mazing [G7]grace, how [C]sweet the [G]sound\n"
@@ -670,34 +671,6 @@ test "--mark is refused without --knows" with scenarios {
   })
 }
 
-// A chord or a key as it's heard, worked out from its name without the program's help.
-data Sound { root: Int, suffix: Text, bass: Int }
-
-fn read_pitch(name: Str) -> (Int, Str) {
-  natural = "C.D.EF.G.A.B".bytes.find(name[0]) else panic("{name} isn't a note")
-  if name[1..].strip_prefix("#") is some(rest) { return (natural + 1, rest) }
-  if name[1..].strip_prefix("b") is some(rest) { return (natural - 1, rest) }
-  if name[1..].strip_prefix("♭") is some(rest) { return (natural - 1, rest) }
-  (natural, name[1..])
-}
-
-fn sound_of(name: Str, raised_by: Int = 0) -> Sound {
-  (upper, lower) = name.cut('/')
-  (root, suffix) = read_pitch(upper)
-  (bass, _) = read_pitch(lower else upper)
-  Sound { root: (root + raised_by).floor_mod(12), suffix, bass: (bass + raised_by).floor_mod(12) }
-}
-
-fn first_of_each_sound(names: [Text], known: [Text], raised_by: Int = 0) -> List<Text> {
-  var found = List<Text>(), heard = known.map(name => sound_of(name))
-  for name in names {
-    if not heard.has(sound_of(name, raised_by)) { found.push(name) }
-    heard.push(sound_of(name, raised_by))
-  }
-
-  found
-}
-
 const usual_keys = ["C", "Db", "D", "Eb", "E", "F", "F#", "G", "Ab", "A", "Bb", "B"]
 
 fn key_above_g(semitones: Int) -> Text { usual_keys[(7 + semitones).floor_mod(12)] }
@@ -725,20 +698,19 @@ test "the heading and the shapes on a sheet are right for its song and its playe
     (heading, some(body)) = run.stdout.cut_text("\n\n") else panic("there's no heading")
     shown = reading.expect_singable(body.lines(), lines, width)
 
-    written = reading.chord_names(lines)
-    counts = List.filled_by(max_fret + 1, tried => {
-      first_of_each_sound(written, known, Int(semitones) - tried).size
-    })
-
-    fret = counts.find_min_by(count => count) else panic("fret 0 is always tried")
-    expect shown.map(name => sound_of(name, fret)) == written.map(name => sound_of(name, semitones))
+    heard = all_up(reading.chord_names(lines).map(name => Grip.read(name)), semitones)
+    known_grips = known.map(name => Grip.read(name))
+    fret = guitar.best_fret(heard, known_grips, max_fret)
+    played = shown.map(name => Grip.read(name))
+    expect all_up(played, fret) == heard
 
     key = if semitones % 12 == 0 { "G" } else { "{key_above_g(semitones)} (from G)" }
     played_in = key_above_g(Int(semitones) - fret)
     position = if fret == 0 { "none" } else { "fret {fret} (play in {played_in})" }
-    unknown = first_of_each_sound(shown, known)
-    listed = if unknown.is_empty() { "none" } else { unknown.join(", ") }
-    expected = "Key: {key} Capo: {position} Unfamiliar shapes: {listed}"
+    unknown = guitar.to_learn(played, known_grips)
+      .map(grip => { shown[played.find(grip) else panic("it's on the sheet")] })
+
+    expected = "Key: {key} Capo: {position} Unfamiliar shapes: {list_or_none(unknown)}"
 
     // A narrow page may cut the heading anywhere.
     expect heading.words().list().join("") == expected.replace(" ", "")
@@ -776,7 +748,7 @@ test "--mark stars just the listed shapes, changes nothing else, and leaves the 
     expect heading.lines().all(line => line.size <= width)
     expect reading.expect_singable(body.lines(), lines, width)
       == reading.expect_singable(plain_body.lines(), lines, 200).map(name => {
-        if listed.any(other => sound_of(other) == sound_of(name)) { "{name}*" } else { name }
+        if listed.any(other => Grip.read(other) == Grip.read(name)) { "{name}*" } else { name }
       })
   })
 }
@@ -800,11 +772,11 @@ test "with --easy, the capo, the heading, the chords and any stars match a slow 
 ) with scenarios {
   with_tool(() => {
     heard = drawn_song.map(grip => Grip { ..grip, root: drawn_song[grip.root % 3].root })
-    written = heard.map(grip => grip.up(-Int(semitones)))
+    written = all_up(heard, -Int(semitones))
     known = drawn_known.flat_map(grips => grips.map(grip => near_song(grip, heard)))
     by_fret = List.filled_by(max_fret + 1, tried => {
       moved = Int(semitones) - tried
-      beginner.advice_for(written.map(grip => grip.up(moved)), known, key.up(moved))
+      beginner.advice_for(all_up(written, moved), known, key.up(moved))
     })
 
     fret = by_fret.find_min_by(tried => (tried.unfamiliar.size, tried.swaps.size))
@@ -826,7 +798,7 @@ test "with --easy, the capo, the heading, the chords and any stars match a slow 
         grip.name() + star
       })
 
-      expect beginner.with_sharps(run.stdout).lines()[1..].join("\n")
+      expect guitar.with_sharps(run.stdout).lines()[1..].join("\n")
         == [
           if fret == 0 { "Capo: none" } else { "Capo: fret {fret} (play in {played_in})" },
           "Unfamiliar shapes: {list_or_none(unfamiliar)}",
