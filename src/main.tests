@@ -679,8 +679,23 @@ const shapes = ["C", "D", "A#", "Bm7b5", "Dbm7b5", "Am7b5", "C/G", "Gb/Db"]
 
 type KnownShape = Int where 0 <= it < 8
 
-fn warnings_for(lines: [List<Piece>]) -> Text {
-  if reading.chord_names(lines).is_empty() { no_chords_warning } else { "" }
+data Sheet { heading: Text, chords: List<Text> }
+
+// Prints the song, and expects a heading that fits the page above a sheet that can be sung from.
+fn singable_sheet(options: Str, lines: [List<Piece>], width: Int) -> Sheet {
+  run = run_command("{options} -w {width}", input: reading.song_text(lines))
+  warnings: Text = if reading.chord_names(lines).is_empty() { no_chords_warning } else { "" }
+  expect (run.exit_code, run.stderr) == (0, warnings)
+  (heading, some(body)) = run.stdout.cut_text("\n\n") else panic("there's no heading")
+  expect heading.lines().all(line => line.size <= width)
+  Sheet { heading, chords: reading.expect_singable(body.lines(), lines, width) }
+}
+
+// A narrow page may cut a heading anywhere, so headings are compared without their spaces.
+fn unspaced(heading: Str) -> Text { heading.words().list().join("") }
+
+fn list_or_none(items: [Text]) -> Text {
+  if items.is_empty() { "none" } else { items.join(", ") }
 }
 
 test "the heading and the shapes on a sheet are right for its song and its player" (
@@ -692,29 +707,24 @@ test "the heading and the shapes on a sheet are right for its song and its playe
 ) with scenarios {
   with_tool(() => {
     known = known_shapes.map(at => "{shapes[at]}")
-    options = "-f G -b {semitones} -k '{known.join(",")}' --max-capo {max_fret} -w {width}"
-    run = run_command(options, input: reading.song_text(lines))
-    expect (run.exit_code, run.stderr) == (0, warnings_for(lines))
-    (heading, some(body)) = run.stdout.cut_text("\n\n") else panic("there's no heading")
-    shown = reading.expect_singable(body.lines(), lines, width)
+    options = "-f G -b {semitones} -k '{known.join(",")}' --max-capo {max_fret}"
+    shown = singable_sheet(options, lines, width)
 
     heard = all_up(reading.chord_names(lines).map(name => Grip.read(name)), semitones)
     known_grips = known.map(name => Grip.read(name))
     fret = guitar.best_fret(heard, known_grips, max_fret)
-    played = shown.map(name => Grip.read(name))
+    played = shown.chords.map(name => Grip.read(name))
     expect all_up(played, fret) == heard
 
     key = if semitones % 12 == 0 { "G" } else { "{key_above_g(semitones)} (from G)" }
     played_in = key_above_g(Int(semitones) - fret)
     position = if fret == 0 { "none" } else { "fret {fret} (play in {played_in})" }
-    unknown = guitar.to_learn(played, known_grips)
-      .map(grip => { shown[played.find(grip) else panic("it's on the sheet")] })
+    unknown = guitar.to_learn(played, known_grips).map(grip => {
+      shown.chords[played.find(grip) else panic("it's on the sheet")]
+    })
 
     expected = "Key: {key} Capo: {position} Unfamiliar shapes: {list_or_none(unknown)}"
-
-    // A narrow page may cut the heading anywhere.
-    expect heading.words().list().join("") == expected.replace(" ", "")
-    expect heading.lines().all(line => line.size <= width)
+    expect unspaced(shown.heading) == unspaced(expected)
   })
 }
 
@@ -731,25 +741,19 @@ test "--mark stars just the listed shapes, changes nothing else, and leaves the 
     var options = "-f G -k '{known}' --max-capo {max_fret}"
     if semitones is some(shift) { options.add(" -b {shift}") }
     if is_easy { options.add(" -e") }
-    input = reading.song_text(lines)
 
-    plain = run_command("{options} -w 200", input).stdout
-    expect not plain.contains("*")
-    (plain_heading, some(plain_body)) = plain.cut_text("\n\n") else panic("there's no heading")
-    var expected = plain_heading.lines().map(line => "{line}")
+    plain = singable_sheet(options, lines, 200)
+    expect not plain.heading.contains("*") and not plain.chords.any(name => name.contains("*"))
+    var expected = plain.heading.lines().map(line => "{line}")
     names = expected[2].trim_prefix("Unfamiliar shapes: ").replace(",", "")
     listed = names.words().filter(name => name != "none").map(name => "{name}")
     expected[2] = "Unfamiliar shapes: {list_or_none(listed.map(name => "{name}*"))}"
 
-    run = run_command("{options} -m -w {width}", input)
-    expect (run.exit_code, run.stderr) == (0, warnings_for(lines))
-    (heading, some(body)) = run.stdout.cut_text("\n\n") else panic("there's no heading")
-    expect heading.words().list().join("") == expected.join("").replace(" ", "")
-    expect heading.lines().all(line => line.size <= width)
-    expect reading.expect_singable(body.lines(), lines, width)
-      == reading.expect_singable(plain_body.lines(), lines, 200).map(name => {
-        if listed.any(other => Grip.read(other) == Grip.read(name)) { "{name}*" } else { name }
-      })
+    marked = singable_sheet("{options} -m", lines, width)
+    expect unspaced(marked.heading) == unspaced(expected.join(""))
+    expect marked.chords == plain.chords.map(name => {
+      if listed.any(other => Grip.read(other) == Grip.read(name)) { "{name}*" } else { name }
+    })
   })
 }
 
@@ -757,10 +761,6 @@ test "--mark stars just the listed shapes, changes nothing else, and leaves the 
 // often fits the song, and several frets compete.
 fn near_song(drawn: Grip, heard: [Grip]) -> Grip {
   Grip { ..drawn, root: heard[drawn.root % 3].root }.up(-[0, 2, 5, 7][drawn.root / 3])
-}
-
-fn list_or_none(items: [Text]) -> Text {
-  if items.is_empty() { "none" } else { items.join(", ") }
 }
 
 test "with --easy, the capo, the heading, the chords and any stars match a slow model's" (
@@ -815,11 +815,7 @@ test "the words are spaced and wrapped for the stand-ins" (
   width: NarrowPage,
 ) with scenarios {
   with_tool(() => {
-    options = "-e -f G -k 'Gbdim,D#' --max-capo 0 -w {width}"
-    run = run_command(options, input: reading.song_text(lines))
-    (heading, some(body)) = run.stdout.cut_text("\n\n") else panic("there's no heading")
-    expect heading.lines().all(line => line.size <= width)
-    expect reading.expect_singable(body.lines(), lines, width)
+    expect singable_sheet("-e -f G -k 'Gbdim,D#' --max-capo 0", lines, width).chords
       == reading.chord_names(lines).map(name => name.replace("m7b5", "dim").replace("♭/B♭", "b"))
   })
 }
