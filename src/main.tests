@@ -37,8 +37,23 @@ test "the song comes from a file or standard input" with scenarios {
 
 test "a song that can't be read is reported" with scenarios {
   with_tool(() => {
-    expect run_command("lost.txt") == refused(1, "\"lost.txt\": no such file or folder")
+    expect run_command(each("lost.txt", "lost.txt --by 2"))
+      == refused(1, "\"lost.txt\": no such file or folder")
     expect run_command("", input: [0xff]) == refused(1, "the song isn't UTF-8 text")
+  })
+}
+
+test "a song may have wide letters, accents and tabs" with scenarios {
+  with_tool(() => {
+    expect run_command("", input: "[Am7]さ[E]くら\n\tcafe\u{301} [G]noir\n[Am7]A[D]men\n")
+      == printed([
+        "Am7 E",
+        "さ  くら",
+        "             G",
+        "        cafe\u{301} noir",
+        "Am7 D",
+        "A---men",
+      ])
   })
 }
 

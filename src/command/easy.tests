@@ -113,6 +113,21 @@ test "a name that says minor picks the stand-in for its shape" with scenarios {
   })
 }
 
+test "a shape is still named as minor after a shift and behind a capo" with scenarios {
+  with_tool(() => {
+    input = "[Am]One [E7sus4]two [F]three [Em7sus4]four\n"
+    expect run_command("--from Am --to Bm --knows Am,Em,E,G --easy --mark", input) == printed([
+      "Key: Bm (from Am)",
+      "Capo: fret 2 (play in Am)",
+      "Unfamiliar shapes: F*",
+      "Easier shapes: Em for E7sus4",
+      "",
+      "Am  Em  F*    Em",
+      "One two three four",
+    ])
+  })
+}
+
 test "the capo is chosen with the stand-ins in" with scenarios {
   with_tool(() => {
     options = "--from D --to Bb --knows G,C,D,Em,Am,A7 --easy --width 32"

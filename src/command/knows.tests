@@ -102,6 +102,20 @@ test "a sharp ninth or a second seventh makes another shape" with scenarios {
   })
 }
 
+test "C7(maj7) is Cmaj7, and C/4 keeps its third where C(4) doesn't" with scenarios {
+  with_tool(() => {
+    input = "[C7(maj7)]One [C/4]two [C(4)]three [C7(b9)13]four [Cmaj7*]five\n"
+    expect run_command("--from C --knows Cmaj7,Cadd4,C13b9 --mark --max-capo 0", input) == printed([
+      "Key: C",
+      "Capo: none",
+      "Unfamiliar shapes: C(4)*",
+      "",
+      "C7(maj7) C/4 C(4)* C7(b9)13 Cmaj7*",
+      "One      two three four     five",
+    ])
+  })
+}
+
 test "a mistake in the capo's options is refused" with scenarios {
   with_tool(() => {
     expect run_command("grace.txt --knows G,em") == refused(2, "--knows: \"em\" isn't a chord")

@@ -1,5 +1,5 @@
 // The whole command, with --to, --by and --from.
-import server/scenarios { run_command }
+import server/scenarios { run_command, write_file }
 import ../main { no_chords_warning, printed, refused, warned, with_tool }
 
 test "--to and --by shift the song" with scenarios {
@@ -47,12 +47,42 @@ test "no chord is left behind in the old key" with scenarios {
   })
 }
 
+test "a minor song is shifted down, and its bass is spelled as the chord's third" with scenarios {
+  with_tool(() => {
+    write_file("song.txt", "[Chorus]\n[Am]Down in the [E7/G#]valley, [F]so [Am]low\n")
+    expect run_command("song.txt --by -3") == printed([
+      "Key: F#m (from Am)",
+      "",
+      "[Chorus]",
+      "F#m         C#7/E#  D  F#m",
+      "Down in the valley, so low",
+    ])
+  })
+}
+
+test "chords outside the key are spelled to stay near it" with scenarios {
+  with_tool(() => {
+    input = "[G]One [F#b5]two [F#dim7/D#]three [D#]four [G#m]five\n"
+    expect run_command("--from G --to C", input) == printed([
+      "Key: C (from G)",
+      "",
+      "C   B(b5) Bdim7/Ab Ab   C#m",
+      "One two   three    four five",
+    ])
+  })
+}
+
 test "a shift that makes no sense is refused" with scenarios {
   with_tool(() => {
     expect run_command("grace.txt --to Am") == refused(
       2,
       "the song is taken to be in G, and can't be shifted to a minor key: "
         + "try --to A, or give its real key with --from",
+    )
+    expect run_command("--to D", input: "[Am]Down in the [E7]valley, [Am]low [G C]\n") == refused(
+      2,
+      "the song is taken to be in Am, and can't be shifted to a major key: "
+        + "try --to Dm, or give its real key with --from",
     )
     expect run_command("grace.txt --to H")
       == refused(2, "--to must be a key, such as G, Bb or F#m (see --help)")

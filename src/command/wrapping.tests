@@ -31,3 +31,10 @@ test "a run of chords is broken to keep its word whole" with scenarios {
       == printed(["G Em Cmaj7 Dsus4", "D G", "A-mazing grace"])
   })
 }
+
+test "a word that's wider than the page is cut, and its run of chords is broken" with scenarios {
+  with_tool(() => {
+    expect run_command("--width 8", input: "[Am][C]halle[G]lujah\nhallelujah\n")
+      == printed(["Am", "C", "halle", "G", "lujah", "halleluj", "ah"])
+  })
+}
