@@ -39,52 +39,52 @@ pub fn has_diminished_7(tones: Tones) -> Bool {
   triad_of(tones) is :diminished and tones[9] and not (tones[10] or tones[11])
 }
 
-// In the table, 10 stands for whichever seventh the name has. `seventh` says if a word changes
-// that.
-const any_seventh = 10
+// A word asks for the major seventh, as Δ does, or for a plain one, as 7 and 9 do. Which note a
+// plain one is depends on the rest of the name, so `sevenths_of` decides that.
+type Seventh = plain | major
 
 // A note that a word `adds` is always in the chord. One that it only `implies`, as 13 does the
 // ninth, is left out if any word `removes` it. So sus4 takes the third out of m7, but not the #9
 // out of 7#9. A word that `opens` can only come first. A word's spellings are separated by spaces.
 table Word | spellings: Str | adds: [Int] | implies: [Int] = [] | removes: [Int] = []
-    | seventh: Int? = none | opens: Bool = false {
-  minor           | "m mi min -"                 | []               | [3]    | [4]    | _ | true
-  minor_9         | "-9"                         | [10]             | [3, 2] | [4]    | _ | true
-  minor_13        | "-13"                        | [10, 9]          | [3, 2] | [4]    | _ | true
-  diminished      | "dim ° º"                    | [6]              | [3]    | [4, 7] | 9 | true
-  diminished_7    | "o7"                         | [6, 10]          | [3]    | [4, 7] | 9 | true
-  half_diminished | "ø Ø"                        | [6, 10]          | [3]    | [4, 7] | _ | true
-  power           | "5"                          | []               | _      | [4]    | _ | true
-  augmented_9     | "+9"                         | [8, 10]          | [2]    | [7]    | _ | true
-  major           | "maj Maj MAJ M"              | []               | _      | _      | 11
-  major_7         | "ma7 #7 Δ ∆ △ ^ Δ7 ∆7 △7 ^7" | [10]             | _      | _      | 11
-  major_9         | "ma9 Δ9 ∆9 △9 ^9"            | [10]             | [2]    | _      | 11
-  major_11        | "ma11 Δ11 ∆11 △11 ^11"       | [10, 5]          | [2]    | _      | 11
-  major_13        | "ma13 Δ13 ∆13 △13 ^13"       | [10, 9]          | [2]    | _      | 11
+    | seventh: Seventh? = none | opens: Bool = false {
+  minor           | "m mi min -"                 | []           | [3]    | [4]    | _      | true
+  minor_9         | "-9"                         | []           | [3, 2] | [4]    | :plain | true
+  minor_13        | "-13"                        | [9]          | [3, 2] | [4]    | :plain | true
+  diminished      | "dim ° º"                    | [6]          | [3]    | [4, 7] | _      | true
+  diminished_7    | "o7"                         | [6]          | [3]    | [4, 7] | :plain | true
+  half_diminished | "ø Ø"                        | [6]          | [3]    | [4, 7] | :plain | true
+  power           | "5"                          | []           | _      | [4]    | _      | true
+  augmented_9     | "+9"                         | [8]          | [2]    | [7]    | :plain | true
+  major           | "maj Maj MAJ M"              | []
+  major_7         | "ma7 #7 Δ ∆ △ ^ Δ7 ∆7 △7 ^7" | []           | _      | _      | :major
+  major_9         | "ma9 Δ9 ∆9 △9 ^9"            | []           | [2]    | _      | :major
+  major_11        | "ma11 Δ11 ∆11 △11 ^11"       | [5]          | [2]    | _      | :major
+  major_13        | "ma13 Δ13 ∆13 △13 ^13"       | [9]          | [2]    | _      | :major
   sixth           | "6 add6 add13"               | [9]
   six_nine        | "69"                         | [9, 2]
-  dominant_7      | "7"                          | [10]
-  ninth           | "9"                          | [10]             | [2]
-  eleventh        | "11"                         | [10, 5]          | [2]
-  thirteenth      | "13"                         | [10, 9]          | [2]
-  second          | "2"                          | [2]              | _      | [4]
-  fourth          | "4"                          | [5]              | _      | [4]
-  suspended_2     | "sus2"                       | [2]              | _      | [3, 4]
-  suspended_4     | "sus4 sus"                   | [5]              | _      | [3, 4]
-  suspended_2_4   | "sus24"                      | [2, 5]           | _      | [3, 4]
+  dominant_7      | "7"                          | []           | _      | _      | :plain
+  ninth           | "9"                          | []           | [2]    | _      | :plain
+  eleventh        | "11"                         | [5]          | [2]    | _      | :plain
+  thirteenth      | "13"                         | [9]          | [2]    | _      | :plain
+  second          | "2"                          | [2]          | _      | [4]
+  fourth          | "4"                          | [5]          | _      | [4]
+  suspended_2     | "sus2"                       | [2]          | _      | [3, 4]
+  suspended_4     | "sus4 sus"                   | [5]          | _      | [3, 4]
+  suspended_2_4   | "sus24"                      | [2, 5]       | _      | [3, 4]
   added_9         | "add9 add2"                  | [2]
   added_flat_9    | "addb9"                      | [1]
   added_sharp_9   | "add#9"                      | [3]
   added_11        | "add11 add4"                 | [5]
-  flat_5          | "b5 -5"                      | [6]              | _      | [7]
-  sharp_5         | "#5 +5 + aug"                | [8]              | _      | [7]
-  flat_9          | "b9 -9"                      | [1]              | _      | [2]
-  sharp_9         | "#9 +9"                      | [3]              | _      | [2]
+  flat_5          | "b5 -5"                      | [6]          | _      | [7]
+  sharp_5         | "#5 +5 + aug"                | [8]          | _      | [7]
+  flat_9          | "b9 -9"                      | [1]          | _      | [2]
+  sharp_9         | "#9 +9"                      | [3]          | _      | [2]
   sharp_11        | "#11 +11 #4 add#11 add#4"    | [6]
   flat_13         | "b13 -13 b6 addb13 addb6"    | [8]
-  altered         | "alt"                        | [10, 1, 3, 6, 8] | _      | [7]
-  no_third        | "no3 no3rd omit3 omit3rd"    | []               | _      | [3, 4]
-  no_fifth        | "no5 no5th omit5 omit5th"    | []               | _      | [7]
+  altered         | "alt"                        | [1, 3, 6, 8] | _      | [7]    | :plain
+  no_third        | "no3 no3rd omit3 omit3rd"    | []           | _      | [3, 4]
+  no_fifth        | "no5 no5th omit5 omit5th"    | []           | _      | [7]
   footnote        | "*"                          | []
 }
 
@@ -188,18 +188,30 @@ pub fn meaning_of(quality: Str) -> Meaning? {
   }
 }
 
-// Whether it's a diminished chord with a seventh besides any major one, as dim7(maj7) is. Each
-// "maj" takes one number for itself, so dim(maj7) and dim7M aren't.
-fn names_diminished_7(words: [Word]) -> Bool {
-  words.first() is some(:diminished | :diminished_7)
-    and words.count(word => word.adds.has(any_seventh) and word.seventh != 11)
-      > words.count(word => word is :major)
+// A name can have two sevenths, as dim7(maj7) does.
+data Sevenths { diminished: Bool, minor: Bool, major: Bool }
+
+// Each "maj" turns one plain seventh into the major one, as in maj9 and 7M. Any plain one that's
+// left is the diminished seventh in a diminished chord. In any other it's the minor seventh, which
+// gives way to a major one, so 7(maj7) is maj7.
+fn sevenths_of(words: [Word]) -> Sevenths {
+  plain_count = words.count(word => word.seventh is some(:plain))
+  maj_count = words.count(word => word is :major)
+  major = words.any(word => word.seventh is some(:major)) or (plain_count > 0 and maj_count > 0)
+  has_plain_left = plain_count > maj_count
+  if words.first() is some(:diminished | :diminished_7) {
+    Sevenths { diminished: has_plain_left, minor: false, major }
+  } else {
+    Sevenths { diminished: false, minor: has_plain_left and not major, major }
+  }
 }
 
+// The passes go from the weakest column to the strongest, so that a note is removed only if it was
+// implied, and the order of the words makes no difference.
 fn tones_of(words: [Word]) -> Tones {
   claim if words.any(word => word.removes.has(4)) { not result[4] }
 
-  var tones = [false; 12], seventh = any_seventh
+  var tones = [false; 12]
   for tone in [0, 4, 7] { tones[tone] = true }
   for word in words {
     for tone in word.implies { tones[tone] = true }
@@ -213,13 +225,13 @@ fn tones_of(words: [Word]) -> Tones {
 
   for word in words {
     invariant if words.any(other => other.removes.has(4)) { not tones[4] }
-    invariant 9 <= seventh <= 11
 
     for tone in word.adds { tones[tone] = true }
-    seventh = word.seventh else seventh
   }
 
-  if replace(edit tones[any_seventh], false) { tones[seventh] = true }
-  if names_diminished_7(words) { tones[9] = true }
+  sevenths = sevenths_of(words)
+  if sevenths.diminished { tones[9] = true }
+  if sevenths.minor { tones[10] = true }
+  if sevenths.major { tones[11] = true }
   tones
 }
