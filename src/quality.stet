@@ -102,7 +102,6 @@ const variants: List<(Text, Text)> = [
   ("add ", "add"),
   ("no ", "no"),
   ("omit ", "omit"),
-  ("/4", "/add4"),
 ]
 
 fn in_plain_spelling(quality: Str) -> Text {
@@ -139,12 +138,28 @@ fn read_word(text: Str, is_first: Bool) -> (Word, Str)? {
   (word, text[size..])
 }
 
+// What comes before a word. A comma may have spaces after it, or be just spaces.
+type Separator = nothing | parenthesis | comma | slash
+
+// Reads any separator that `text` begins with, and returns it with the rest of the text.
+fn read_separator(text: Str, is_in_parentheses: Bool) -> (Separator, Str) {
+  match text.get(0) {
+    some('(') => (:parenthesis, text[1..])
+    some(',' | ' ') if is_in_parentheses => (:comma, text[1..].trim_start())
+    some('/') => (:slash, text[1..])
+    else => (:nothing, text)
+  }
+}
+
 // A number that's listed adds only its own note, so C9 has a seventh, and C6(9) and C6/9 don't.
-table when_listed(word: Word) -> Word {
-  :ninth      => :added_9
-  :eleventh   => :added_11
-  :thirteenth => :sixth
-  else        => word
+// That's true of a 4 only after a slash, so C/4 keeps its third, and C(4) is suspended.
+table when_listed(word: Word, separator: Separator) -> Word {
+  _           | :nothing => word
+  :ninth      | _        => :added_9
+  :eleventh   | _        => :added_11
+  :thirteenth | _        => :sixth
+  :fourth     | :slash   => :added_11
+  _           | _        => word
 }
 
 // Splits a quality into words, some of which may be listed in parentheses or after slashes, as in
@@ -152,18 +167,10 @@ table when_listed(word: Word) -> Word {
 fn read_words(quality: Str) -> List<Word>? {
   var words = List<Word>(), rest = quality, depth = 0
   while not rest.is_empty() {
-    size_with_separator = rest.size
-    if rest.starts_with("(") {
-      depth += 1
-      rest = rest[1..]
-    } else if depth > 0 and rest[0] is ',' | ' ' {
-      rest = rest[1..].trim_start()
-    } else if rest.starts_with("/") {
-      rest = rest[1..]
-    }
-
-    (word, after) = try read_word(rest, is_first: rest.size == quality.size)
-    words.push(if rest.size < size_with_separator { when_listed(word) } else { word })
+    (separator, from_word) = read_separator(rest, is_in_parentheses: depth > 0)
+    if separator is :parenthesis { depth += 1 }
+    (word, after) = try read_word(from_word, is_first: words.is_empty() and separator is :nothing)
+    words.push(when_listed(word, separator))
     rest = after
     while depth > 0 and rest.starts_with(")") {
       depth -= 1
