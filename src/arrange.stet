@@ -1,6 +1,6 @@
 // Puts a whole song in the key that its leader asked for, and in the shapes that suit its player.
 import ./capo { Fret, Player }
-import ./chord { Chord, Shape, shape_of }
+import ./chord { Chord, Shape, lowered, shape_of }
 import ./easy { Swap }
 import ./guess
 import ./key { Key }
@@ -50,7 +50,7 @@ spec fn is_moved_or_eased(
   player: Player,
   context: Context,
 ) -> Bool {
-  moved = capo.lowered(shape_of(chord), -semitones)
+  moved = lowered(shape_of(chord), -semitones)
   if stand_in.is_replaced(moved, player.known, context) {
     not player.known.has(moved)
       and player.known.has(shape_of(shown))

@@ -1,6 +1,5 @@
 // Chooses where to put the capo.
-import ./chord { Chord, Shape, shape_of }
-import ./note
+import ./chord { Chord, Shape, lowered, shape_of }
 import ./stand_in { Context }
 import ./transpose
 
@@ -33,13 +32,6 @@ pub fn Player.new(
   proved require every chord in listed { chord.is_readable() }
 
   Player { known: listed.map(shape_of), listed, max_fret, wants_stand_ins }
-}
-
-// Returns the shape that makes this sound when the capo is at `fret`.
-fn fingering(sound: Shape, fret: Fret) -> Shape {
-  claim result == lowered(sound, fret)
-
-  Shape { ..sound, root: note.raise(sound.root, -fret), bass: note.raise(sound.bass, -fret) }
 }
 
 // The claims start from the player's side: a capo raises every string of a shape that they know.
@@ -78,14 +70,6 @@ pub spec fn to_learn(chords: [Chord], known: [Shape], semitones: Int) -> [Chord]
   is_new = not earlier.any(chord => shape_of(chord) == shape_of(last))
   found = to_learn(earlier, known, semitones)
   if is_new and not can_play(shape_of(last), known, semitones) { found + [last] } else { found }
-}
-
-pub spec fn lowered(shape: Shape, semitones: Int) -> Shape {
-  Shape {
-    root: (shape.root - semitones).floor_mod(12),
-    tones: shape.tones,
-    bass: (shape.bass - semitones).floor_mod(12),
-  }
 }
 
 // How many of those shapes have a stand-in, if the player wants them. The context's key is the one
@@ -140,7 +124,7 @@ pub spec fn lists_unknown(listed: [Chord], chords: [Chord], known: [Shape]) -> B
 fn is_familiar(sound: Shape, known: [Shape], fret: Fret) -> Bool {
   claim result == can_play(sound, known, fret)
 
-  known.has(fingering(sound, fret))
+  known.has(chord.lower(sound, fret))
 }
 
 fn count_unfamiliar(sounds: [Shape], known: [Shape], fret: Fret) -> Int {
@@ -158,7 +142,7 @@ fn cost(sounds: [Shape], context: Context, player: Player, fret: Fret) -> (Int, 
   if not player.wants_stand_ins { return (unknown, 0) }
   played_in = context.shifted(-fret)
   replaced = sounds.count(sound => {
-    stand_in.find(fingering(sound, fret), player.known, played_in) is not none
+    stand_in.find(chord.lower(sound, fret), player.known, played_in) is not none
   })
 
   (unknown - replaced, replaced)

@@ -16,6 +16,22 @@ pub fn shape_of(chord: Chord) -> Shape {
   Shape { root: chord.root.pitch(), tones: chord.tones, bass: (chord.bass else chord.root).pitch() }
 }
 
+pub spec fn lowered(shape: Shape, semitones: Int) -> Shape {
+  Shape {
+    root: (shape.root - semitones).floor_mod(12),
+    tones: shape.tones,
+    bass: (shape.bass - semitones).floor_mod(12),
+  }
+}
+
+// Behind a capo at fret 2, the shape that makes a sound is that sound lowered by 2.
+pub fn lower(shape: Shape, semitones: Pitch) -> Shape {
+  claim result == lowered(shape, semitones)
+
+  root = note.raise(shape.root, -semitones)
+  Shape { ..shape, root, bass: note.raise(shape.bass, -semitones) }
+}
+
 // Not every slash comes before a bass note: C6/9 has none.
 fn split_bass(text: Str) -> (Str, Note?) {
   claim if result.1 is none { result.0 == text }

@@ -14,12 +14,9 @@ pub fn Context.shifted(self, semitones: Int) -> Context {
 }
 
 pub fn from_key_note(shape: Shape, key: Key) -> Shape {
-  claim result.root == (shape.root - key.tonic().pitch()).floor_mod(12)
-  claim result.bass == (shape.bass - key.tonic().pitch()).floor_mod(12)
-  claim result.tones == shape.tones
+  claim result == chord.lowered(shape, key.tonic().pitch())
 
-  tonic = key.tonic().pitch()
-  Shape { ..shape, root: note.raise(shape.root, -tonic), bass: note.raise(shape.bass, -tonic) }
+  chord.lower(shape, key.tonic().pitch())
 }
 
 // `key` is the key that the song is written in.

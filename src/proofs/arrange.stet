@@ -139,12 +139,12 @@ proof fn easing_keeps_minor(
   claim song_stays_minor(shown, song)
 
   prove every shape: Shape {
-    stand_in.from_key_note(capo.lowered(shape, -semitones), context.key)
+    stand_in.from_key_note(lowered(shape, -semitones), context.key)
       == stand_in.from_key_note(shape, old_key)
   }
 
   prove every shape: Shape {
-    moved = capo.lowered(shape, -semitones)
+    moved = lowered(shape, -semitones)
     (moved.bass == (moved.root + 4).floor_mod(12)) == (shape.bass == (shape.root + 4).floor_mod(12))
   }
 }
