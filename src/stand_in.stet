@@ -40,7 +40,7 @@ spec fn may_stand_in(other: Shape, shape: Shape) -> Bool {
     and every tone in 0..12 { shape.tones[tone] or not other.tones[tone] }
 }
 
-// Whether `other` is the plain major or minor chord that a chord with no third gets as a last try.
+// Whether `other` is the plain major or minor chord that a chord with no third falls back on.
 spec fn is_last_resort(other: Shape, shape: Shape, context: Context) -> Bool {
   key = context.key
   step = (shape.root - key.tonic().pitch()).floor_mod(12)
@@ -136,8 +136,9 @@ fn takes_major_third(shape: Shape, context: Context) -> Bool {
     or shape.root == note.raise(key.tonic().pitch(), 7)
 }
 
-// Returns the major or minor chord that suits one with a plain fifth and no third.
-fn with_third(shape: Shape, context: Context) -> Shape? {
+// Returns the major or minor chord that suits one with a plain fifth and no third. It stands in
+// only if the player knows no simpler shape.
+fn last_resort(shape: Shape, context: Context) -> Shape? {
   claim every other: Shape { (result == other) == is_last_resort(other, shape, context) }
 
   if quality.triad_of(shape.tones) is not :thirdless or not shape.tones[7] { return none }
@@ -170,5 +171,5 @@ pub fn find(shape: Shape, known: [Shape], context: Context) -> Int? {
   fullest = known
     .filter(other => is_simpler(other, shape))
     .min_by(other => (-note_count(other), other.bass != shape.bass))
-  known.find(try (fullest else with_third(shape, context)))
+  known.find(try (fullest else last_resort(shape, context)))
 }

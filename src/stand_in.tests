@@ -70,7 +70,7 @@ test "a third in the bass decides in place of the key" {
   expect stand_in_for(each("Gsus4/Bb", "G5/A#"), "G Gm", key) == "Gm"
   expect stand_in_for("B7sus4/D", "B Bm", key) == "Bm"
 
-  // It has to be that very chord, and it's still the last try.
+  // It has to be that very chord, and it's still the last resort.
   expect stand_in_for("Asus2/C#", "Am A/C# A7", key) is none
   expect stand_in_for("Gsus4/Bb", "G Gm/Bb Gm7", key) is none
   expect stand_in_for("Asus2/C#", "A Asus2", key) == "Asus2"
