@@ -149,15 +149,6 @@ fn cost(sounds: [Shape], context: Context, player: Player, fret: Fret) -> (Int, 
 }
 
 fn distinct_shapes(chords: [Chord]) -> List<Shape> {
-  claim every chord in chords { result.has(shape_of(chord)) }
-  claim every shape in result {
-    any chord in chords { shape_of(chord) == shape }
-  }
-
-  claim every later in 0..result.size {
-    every at in 0..later { result[at] != result[later] }
-  }
-
   claim result == first_shapes(chords)
 
   var shapes = Set<Shape>()
@@ -174,11 +165,6 @@ fn distinct_shapes(chords: [Chord]) -> List<Shape> {
 // to be heard.
 pub fn best_fret(chords: [Chord], context: Context, player: Player) -> Fret {
   claim is_best(result, chords, context, player, 0)
-  claim every fret in 0..player.max_fret + 1 {
-    chosen = burden_of_shapes(distinct_shapes(chords), player, context.shifted(-result), result)
-    other = burden_of_shapes(distinct_shapes(chords), player, context.shifted(-fret), fret)
-    chosen < other or (chosen == other and result <= fret)
-  }
 
   sounds = distinct_shapes(chords)
   prove every fret in 0..12 {

@@ -183,6 +183,10 @@ spec fn bass_suits(bass: Note, root: Note, tones: Tones, key: Key) -> Bool {
 pub spec fn is_spelled_for(chord: Chord, key: Key) -> Bool {
   opaque
 
+  // `note_suits` says this of the root outright. For a bass it rests on `has_letter`'s arithmetic,
+  // where a slip could let a double sign through.
+  claim if result and chord.bass is some(bass) { -1 <= bass.accidental <= 1 }
+
   note_suits(chord.root, key)
     and has_usual_sign(chord.root, chord.triad(), key)
     and if chord.bass is some(bass) {
@@ -195,11 +199,6 @@ pub spec fn is_spelled_for(chord: Chord, key: Key) -> Bool {
 pub fn shift(chord: Chord, semitones: Int, new_key: Key) -> Chord {
   claim has_moved(result, chord, semitones)
   claim is_spelled_for(result, new_key)
-
-  // Nobody has to read a double sign, or a root such as Cb in a key that doesn't have it.
-  claim -1 <= result.root.accidental <= 1
-  claim if result.bass is some(bass) { -1 <= bass.accidental <= 1 }
-  claim if is_white_with_sign(result.root) { is_in_scale(result.root, new_key) }
   claim never panics
 
   root = spell_root(note.raise(chord.root.pitch(), semitones), chord.triad(), new_key)
