@@ -63,8 +63,9 @@ fn chord_label(change: Change) -> Label {
   if change.is_starred { label("{change.name}*") } else { label(change.name) }
 }
 
-// One letter of the lyric, with its accents, and the chord that starts on it. The two share a cell
-// so that nothing can move one without the other. A chord with no syllable has an empty letter.
+// One letter or space of the lyric, with its accents, and the chord that starts on it. The two
+// share a cell so that nothing can move one without the other. A chord with no syllable has an
+// empty letter.
 pub type Cell {
   pub readonly letter: Label,
   pub readonly chord: Label? = none,
@@ -85,8 +86,8 @@ pub fn Cell.is_blank(self) -> Bool { @is_space() and @chord is none }
 
 pub fn Cell.width(self) -> Size { max(@letter.width, @chord?.width else 0) }
 
-// Whether the bytes from `start` to `end` are one whole letter, with its accents.
-spec fn is_letter(lyric: Str, start: Int, end: Int) -> Bool {
+// Whether the bytes from `start` to `end` are one whole letter or space, with any accents.
+spec fn is_grapheme(lyric: Str, start: Int, end: Int) -> Bool {
   opaque
 
   claim if result { 0 <= start < end <= lyric.size }
@@ -102,7 +103,7 @@ spec fn is_letter(lyric: Str, start: Int, end: Int) -> Bool {
 spec fn Cell.is_from(self, lyric: Str) -> Bool {
   Span { start, end } = @source
   if start != end {
-    return is_letter(lyric, start, end) and @letter.shows(lyric.bytes[start..end])
+    return is_grapheme(lyric, start, end) and @letter.shows(lyric.bytes[start..end])
   }
 
   if @chord is not none { return @letter.text.is_empty() }
@@ -132,7 +133,7 @@ spec fn Cell.has_change(self, line: Line, index: Int) -> Bool {
       or (start == end
         and line.changes.get(index + 1) is some(next)
         and any letter_end in next.at + 1..line.lyric.size + 1 {
-          is_letter(line.lyric, start, letter_end)
+          is_grapheme(line.lyric, start, letter_end)
         }))
 }
 
@@ -172,7 +173,7 @@ pub fn cells_of(line: Line) -> List<Cell> {
 
     grapheme = unicode.first_graphemes(line.lyric[start..], 1)
     end = start + grapheme.size
-    prove is_letter(line.lyric, start, end) and grapheme == line.lyric.bytes[start..end]
+    prove is_grapheme(line.lyric, start, end) and grapheme == line.lyric.bytes[start..end]
 
     // Where several chords come together, the last one gets the syllable.
     while line.changes.get(placed + 1) is some(next) and next.at < end {

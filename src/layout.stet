@@ -220,9 +220,68 @@ spec fn is_full(cells: [Cell], start: Int, limit: Int, page_width: Int) -> Bool 
     }
 }
 
+// Whether the cells from `start` on begin with a run of chords that leads up to a word, and the
+// last of those chords is before `limit`, but the word doesn't end by then.
+spec fn crowds_out_word(cells: [Cell], start: Int, limit: Int) -> Bool {
+  any phrase: Phrase {
+    phrase.is_in(cells) and phrase.run <= start < phrase.start < limit < phrase.end
+  }
+}
+
+// Returns the start of the last word that could begin the next row. A word can't if that would part
+// it from its lead-in.
+fn break_between_words(cells: [Cell], start: Size, limit: Size, page_width: PageWidth) -> Size? {
+  require start < limit < cells.size
+  claim if result is some(found) {
+    start < found <= limit and may_start_row(cells, found, page_width)
+  }
+
+  claim every at in start + 1..limit + 1 {
+    if may_start_row(cells, at, page_width) { result is some(found) and at <= found }
+  }
+
+  for at in reverse start + 1..limit + 1 {
+    is_between_words = cells[at - 1].is_space() and not cells[at].is_blank()
+    if is_between_words and not stays_with_lead_in(cells, at, page_width) { return at }
+  }
+
+  none
+}
+
+// If the row begins with a run of chords that leaves no room for its word, returns the position of
+// the run's last chord, which goes with the word.
+fn break_in_run(cells: [Cell], start: Size, limit: Size) -> Size? {
+  require start < limit < cells.size
+
+  // This comes first, since `follows_gap` would read a very long run again for each of its rows.
+  last_chord = start + try cells[start..limit].find_where(cell => not cell.is_chord_alone())
+  begins_with_run = last_chord > start and follows_gap(cells, start)
+  if begins_with_run and limit < word_end(cells, last_chord) { last_chord } else { none }
+}
+
+// Returns where the last chord starts, or else the page's edge.
+fn break_in_word(cells: [Cell], start: Size, limit: Size, page_width: PageWidth) -> Size {
+  require start < limit < cells.size
+  proved require is_full(cells, start, limit, page_width)
+  proved require not is_inside_phrase(cells, start, page_width)
+  proved require every at in start + 1..limit + 1 { not may_start_row(cells, at, page_width) }
+  proved require not crowds_out_word(cells, start, limit)
+  claim start < result <= limit and not is_inside_phrase(cells, result, page_width)
+
+  proof phrases_are_over(cells, start, limit, page_width)
+  for at in reverse start + 1..limit + 1 {
+    if cells[at].chord is not none { return at }
+  }
+
+  limit
+}
+
 // Returns where the row that begins at `start` ends, given that there's room for the cells before
-// `limit`. It ends between words if it can. A word that's too long for a row is cut where a chord
-// starts, or else at the edge.
+// `limit`. If the rest of the line doesn't fit, it ends at the first of these that there is:
+// 1. between words, but not between a word and a lead-in that fits on a row with it
+// 2. before the last chord of a run that leaves no room for its word
+// 3. where a chord starts, inside a word that's too long for a row
+// 4. at the page's edge
 fn row_end(cells: [Cell], start: Size, limit: Size, page_width: PageWidth) -> Size {
   require start < limit <= cells.size
   proved require is_full(cells, start, limit, page_width)
@@ -238,37 +297,9 @@ fn row_end(cells: [Cell], start: Size, limit: Size, page_width: PageWidth) -> Si
   }
 
   if limit == cells.size { return limit }
-  for at in reverse start + 1..limit + 1 {
-    is_between_words = cells[at - 1].is_space() and not cells[at].is_blank()
-    if is_between_words and not stays_with_lead_in(cells, at, page_width) { return at }
-  }
-
-  // A run of chords that leaves no room for its word is broken, and its last chord goes with it.
-  if cells[start..limit].find_where(cell => not cell.is_chord_alone()) is some(alone)
-      and alone > 0
-      and follows_gap(cells, start)
-      and limit < word_end(cells, start + alone) {
-    return start + alone
-  }
-
-  prove every phrase: Phrase {
-    if phrase.fits(cells, page_width) and phrase.start < limit {
-      phrase.end <= start or (phrase.end <= limit and cells[limit].chord is not none)
-    }
-  } by {
-    if phrase.fits(cells, page_width) and phrase.start < limit {
-      phrase_is_over(cells, phrase, start, limit, page_width)
-      if start < phrase.end {
-        only_a_chord_is_left(cells, phrase, start, limit, page_width)
-      }
-    }
-  }
-
-  for at in reverse start + 1..limit + 1 {
-    if cells[at].chord is not none { return at }
-  }
-
-  limit
+  break_between_words(cells, start, limit, page_width)
+    else break_in_run(cells, start, limit)
+    else break_in_word(cells, start, limit, page_width)
 }
 
 pub fn wrap(cells: [Cell], page_width: PageWidth) -> List<Row> {

@@ -1,14 +1,30 @@
 part of layout
 
-// With no place between words to end a row, and no run to break, no phrase that fits passes its
-// edge.
+// With no place between words to end a row, and no run to break, each phrase that fits is over
+// before the row starts, or else is whole on it, and is followed by a chord that isn't.
+proof fn phrases_are_over(cells: [Cell], start: Int, limit: Int, page_width: Int) {
+  require is_full(cells, start, limit, page_width), limit < cells.size
+  require not is_inside_phrase(cells, start, page_width), not crowds_out_word(cells, start, limit)
+  require every at in start + 1..limit + 1 { not may_start_row(cells, at, page_width) }
+  claim every phrase: Phrase {
+    if phrase.fits(cells, page_width) and phrase.start < limit {
+      phrase.end <= start or (phrase.end <= limit and cells[limit].chord is not none)
+    }
+  } by {
+    if phrase.fits(cells, page_width) and phrase.start < limit {
+      phrase_is_over(cells, phrase, start, limit, page_width)
+      if start < phrase.end {
+        only_a_chord_is_left(cells, phrase, start, limit, page_width)
+      }
+    }
+  }
+}
+
+// No phrase that fits passes the row's edge.
 proof fn phrase_is_over(cells: [Cell], phrase: Phrase, start: Int, limit: Int, page_width: Int) {
   require is_full(cells, start, limit, page_width), not is_inside_phrase(cells, start, page_width)
   require every at in start + 1..limit + 1 { not may_start_row(cells, at, page_width) }
-  require every other: Phrase {
-    if other.is_in(cells) and other.run <= start < other.start < limit { other.end <= limit }
-  }
-
+  require not crowds_out_word(cells, start, limit)
   require phrase.fits(cells, page_width), phrase.start < limit
   claim phrase.end <= limit
 
