@@ -190,7 +190,7 @@ the whole song for the wrong key.
   cut. A chord that's typed before it as in `gently [G7] down` shares its row whenever the two fit on one.
 - **Drawing** (sheet.stet). Each chord and letter is printed in the column that it was given. The sheet
   has every row in order, with its chords directly above its words.
-- **Warnings** (main.stet, stray.stet). They're printed only after the whole sheet has been written,
+- **Warnings** (main.stet, warnings.stet). They're printed only after the whole sheet has been written,
   and only by a run that goes on to exit with 0. None has an ASCII control character.
 
 ## What's only tested

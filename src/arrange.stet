@@ -15,6 +15,9 @@ pub type Shift = to_key(Key) | by_semitones(Int)
 
 pub data Request { from: Key? = none, shift: Shift? = none, player: Player? = none }
 
+// Whether it asks for a shift or a capo.
+pub fn Request.may_move_chords(self) -> Bool { @shift is not none or @player is not none }
+
 // `key` is the key of the shapes, as they'd sound without the capo. `swaps` is none unless the
 // player wants stand-ins.
 pub data Capo { fret: Fret, key: Key, unfamiliar: List<Chord>, swaps: List<Swap>? = none }
@@ -316,7 +319,7 @@ pub fn arrange(song: Song, request: Request) -> Arrangement? {
     (arranged.capo is none) == (request.player is none)
   }
 
-  if request.shift is none and request.player is none { return none }
+  if not request.may_move_chords() { return none }
   old_key = try (request.from else guess.key_of(song.chords()))
   sounding = if request.shift is some(shift) {
     key = target_key(old_key, shift)

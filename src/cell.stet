@@ -33,19 +33,17 @@ spec fn Label.shows(self, written: [u8]) -> Bool {
 }
 
 // A tab or any other control character would move the cursor, and so what's printed after it.
+pub fn printable(written: Str) -> Text {
+  if not written.has('\t') { return printf.replace_control_chars(written) }
+  printf.replace_control_chars(written.replace("\t", " "))
+}
+
 fn label(written: Str) -> Label {
   claim result.shows(written)
   claim if written == "\t" or written == wide_space { result.text == " " }
   claim result.text.is_empty() == written.is_empty()
 
-  text: Text = if is_other_space(written) {
-    " "
-  } else if written.has('\t') {
-    printf.replace_control_chars(written.replace("\t", " "))
-  } else {
-    printf.replace_control_chars(written)
-  }
-
+  text: Text = if is_other_space(written) { " " } else { printable(written) }
   width = unicode.display_width(text)
   Label { text, width }
 }

@@ -8,8 +8,8 @@ import ./chord
 import ./key { Key }
 import ./layout { PageWidth }
 import ./sheet
-import ./song
-import ./stray
+import ./song { Song }
+import ./warnings
 
 // Prints a song with its [bracketed] chords above the words.
 data Options {
@@ -57,16 +57,11 @@ fn Options.player(self) -> Player? {
   Player(listed, @max_capo else capo.default_max_fret, wants_stand_ins: @easy)
 }
 
-data Output { sheet: Text, has_chords: Bool }
-
-fn make_sheet(text: Str, request: Request, width: PageWidth, has_stars: Bool) -> Output {
-  written = song.parse(text)
-  has_chords = written.lines.any(line => not line.changes.is_empty())
-  arrangement = arrange.arrange(written, request)
-    else return Output { sheet: sheet.draw(written, width), has_chords }
+fn make_sheet(written: Song, request: Request, width: PageWidth, has_stars: Bool) -> Text {
+  arrangement = arrange.arrange(written, request) else return sheet.draw(written, width)
   heading = arrangement.heading(has_stars)
   shown = if has_stars { arrangement.starred_song() } else { arrangement.song }
-  Output { sheet: sheet.draw(shown.with_heading(heading), width), has_chords }
+  sheet.draw(shown.with_heading(heading), width)
 }
 
 fn wrong_mode_message(wrong: WrongMode) -> Text {
@@ -79,13 +74,10 @@ fn report_error(exit_code: u8, message: Str) -> u8 {
   io.report(exit_code, "songsheet: {system.unquoted_line(message)}")
 }
 
-// Warns of what a shift or a capo can't move.
-fn warn(song_text: Str, has_chords: Bool) uses Log {
-  for found in stray.find_all(song_text) {
-    Log.line("songsheet: {system.unquoted_line(found.warning())}")
+fn warn(song_text: Str, written: Song) uses Log {
+  for found in warnings.find_all(song_text, written) {
+    Log.line("songsheet: {system.unquoted_line(found.message())}")
   }
-
-  if not has_chords { Log.line("songsheet: no chords in brackets were found") }
 }
 
 fn main() -> u8 {
@@ -104,11 +96,12 @@ fn main() -> u8 {
   }
 
   text = input.utf8() else return report_error(1, "the song isn't UTF-8 text")
-  output = make_sheet(text, request, options.width, has_stars: options.mark) catch wrong {
+  written = song.parse(text)
+  output = make_sheet(written, request, options.width, has_stars: options.mark) catch wrong {
     return report_error(2, wrong_mode_message(wrong))
   }
 
-  io.write_stdout(output.sheet) catch e { return report_error(1, "the sheet is incomplete: {e}") }
-  if request.shift is not none or request.player is not none { warn(text, output.has_chords) }
+  io.write_stdout(output) catch e { return report_error(1, "the sheet is incomplete: {e}") }
+  if request.may_move_chords() { warn(text, written) }
   0
 }

@@ -1,5 +1,7 @@
 fn strays(text: Str) -> List<Text> {
-  find_all(text).map(found => "{found.line_number}: {found.text}")
+  find_all(text, song.parse(text)).filter_map(found => {
+    if found is :stray(line_number, inside) { "{line_number}: {inside}" } else { none }
+  })
 }
 
 test "a bracket is a stray if a piece of it is a chord's name" {
