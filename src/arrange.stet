@@ -4,14 +4,13 @@ import ./chord { Chord, Shape, lowered, shape_of }
 import ./easy { Swap }
 import ./guess
 import ./key { Key }
-import ./song { Change, Line, Song, chords_in }
+import ./shift { Shift, distance, shift_song, song_has_moved, song_is_spelled_for, target_key }
+import ./song { Line, Song, chords_in }
 import ./stand_in { Context }
 import ./star
 import ./transpose
 
 part proofs/arrange
-
-pub type Shift = to_key(Key) | by_semitones(Int)
 
 pub data Request { from: Key? = none, shift: Shift? = none, player: Player? = none }
 
@@ -24,25 +23,6 @@ pub data Capo { fret: Fret, key: Key, unfamiliar: List<Chord>, swaps: List<Swap>
 
 // `key` is the key that's heard. With a capo, the song's chords are the shapes to play.
 pub data Arrangement { song: Song, old_key: Key, key: Key, capo: Capo? = none }
-
-// Shifting can't turn a major song into a minor one, or back.
-pub data WrongMode { old_key: Key, asked: Key }
-
-// Whether the words are the same, and each chord has kept its place and moved by `semitones`.
-spec fn line_has_moved(moved: Line, line: Line, semitones: Int) -> Bool {
-  moved.lyric == line.lyric
-    and moved.changes.size == line.changes.size
-    and every at, change in line.changes {
-      moved.changes[at].at == change.at
-        and moved.changes[at].is_starred == change.is_starred
-        and transpose.has_moved(moved.changes[at].chord, change.chord, semitones)
-    }
-}
-
-spec fn song_has_moved(moved: Song, song: Song, semitones: Int) -> Bool {
-  moved.lines.size == song.lines.size
-    and every at, line in song.lines { line_has_moved(moved.lines[at], line, semitones) }
-}
 
 // Whether the chord has moved by `semitones`, or a safe shape that the player knows has taken its
 // place. That happens just when the moved chord has a stand-in, and so never if it's known.
@@ -89,50 +69,6 @@ spec fn song_is_moved_or_eased(
 ) -> Bool {
   shown.lines.size == song.lines.size and every at, line in song.lines {
     line_is_moved_or_eased(shown.lines[at], line, semitones, player, context)
-  }
-}
-
-spec fn line_is_spelled_for(line: Line, key: Key) -> Bool {
-  every change in line.changes {
-    transpose.is_spelled_for(change.chord, key) and change.name == change.chord.spelling()
-  }
-}
-
-spec fn song_is_spelled_for(song: Song, key: Key) -> Bool {
-  every line in song.lines { line_is_spelled_for(line, key) }
-}
-
-spec fn distance(from: Key, to: Key) -> Int { to.tonic().pitch() - from.tonic().pitch() }
-
-fn shift_change(change: Change, semitones: Int, new_key: Key) -> Change {
-  claim result.at == change.at and transpose.has_moved(result.chord, change.chord, semitones)
-  claim transpose.is_spelled_for(result.chord, new_key) and result.name == result.chord.spelling()
-  claim result.is_starred == change.is_starred
-
-  change.with_chord(transpose.shift(change.chord, semitones, new_key))
-}
-
-fn shift_line(line: Line, semitones: Int, new_key: Key) -> Line {
-  claim line_has_moved(result, line, semitones) and line_is_spelled_for(result, new_key)
-
-  line.with_changes(line.changes.map(change => shift_change(change, semitones, new_key)))
-}
-
-fn shift_song(song: Song, old_key: Key, new_key: Key) -> Song {
-  claim song_has_moved(result, song, distance(old_key, new_key))
-  claim song_is_spelled_for(result, new_key)
-
-  semitones = new_key.tonic().pitch() - old_key.tonic().pitch()
-  Song { lines: song.lines.map(line => shift_line(line, semitones, new_key)) }
-}
-
-fn target_key(old_key: Key, shift: Shift) -> Key {
-  claim fails == (shift is :to_key(asked) and asked.mode != old_key.mode)
-
-  match shift {
-    :by_semitones(semitones) => old_key.shifted(semitones)
-    :to_key(asked) if asked.mode == old_key.mode => asked
-    :to_key(asked) => fail WrongMode { old_key, asked }
   }
 }
 
@@ -426,58 +362,4 @@ pub proof fn stars_are_on_unknown_chords(song: Song, request: Request) {
       listed_stars_are_unknown(starred, arranged.song, advice.unfamiliar, player)
     }
   }
-}
-
-// The lines that go above the song. They name the old key, so that a wrong guess is noticed.
-pub fn Arrangement.heading(self, has_stars: Bool) -> List<Text> {
-  claim result.size == if @capo is none { 1 } else if @capo?.swaps is none { 3 } else { 4 }
-  claim if @key == @old_key {
-    result[0] == "Key: {@key}"
-  } else {
-    result[0] == "Key: {@key} (from {@old_key})"
-  }
-
-  claim if @capo is some(advice) {
-    if advice.fret == 0 {
-      result[1] == "Capo: none"
-    } else {
-      result[1] == "Capo: fret {advice.fret} (play in {advice.key})"
-    }
-  }
-
-  claim if @capo is some(advice) {
-    if advice.unfamiliar.is_empty() {
-      result[2] == "Unfamiliar shapes: none"
-    } else {
-      names =
-        advice.unfamiliar.map(found => if has_stars { found.text() + "*" } else { found.text() })
-      result[2] == "Unfamiliar shapes: " + names.join(", ")
-    }
-  }
-
-  claim if @capo?.swaps is some(swaps) {
-    if swaps.is_empty() {
-      result[3] == "Easier shapes: none"
-    } else {
-      result[3] == "Easier shapes: " + swaps.map(swap => swap.text()).join(", ")
-    }
-  }
-
-  key_line = if @key == @old_key { "Key: {@key}" } else { "Key: {@key} (from {@old_key})" }
-  advice = @capo else return [key_line]
-  unfamiliar = advice.unfamiliar.map(found => if has_stars { "{found}*" } else { "{found}" })
-  var lines: List<Text> = [
-    key_line,
-    if advice.fret == 0 { "Capo: none" } else { "Capo: fret {advice.fret} (play in {advice.key})" },
-    "Unfamiliar shapes: {listed_or_none(unfamiliar)}",
-  ]
-  if advice.swaps is some(swaps) {
-    lines.push("Easier shapes: {listed_or_none(swaps.map(swap => "{swap}"))}")
-  }
-
-  lines
-}
-
-fn listed_or_none(items: [Text]) -> Text {
-  if items.is_empty() { "none" } else { items.join(", ") }
 }

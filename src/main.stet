@@ -2,12 +2,14 @@
 import cli
 import io
 import system
-import ./arrange { Request, Shift, WrongMode }
+import ./arrange { Request }
 import ./capo { Fret, Player }
 import ./chord
+import ./heading
 import ./key { Key }
 import ./layout { PageWidth }
 import ./sheet
+import ./shift { Shift, WrongMode }
 import ./song { Song }
 import ./warnings
 
@@ -59,9 +61,9 @@ fn Options.player(self) -> Player? {
 
 fn make_sheet(written: Song, request: Request, width: PageWidth, has_stars: Bool) -> Text {
   arrangement = arrange.arrange(written, request) else return sheet.draw(written, width)
-  heading = arrangement.heading(has_stars)
+  heading_lines = heading.lines_for(arrangement, has_stars)
   shown = if has_stars { arrangement.starred_song() } else { arrangement.song }
-  sheet.draw(shown.with_heading(heading), width)
+  sheet.draw(shown.with_heading(heading_lines), width)
 }
 
 fn wrong_mode_message(wrong: WrongMode) -> Text {

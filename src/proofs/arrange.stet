@@ -2,7 +2,7 @@ part of arrange
 
 proof fn chords_move_with_lines(moved: [Line], lines: [Line], semitones: Int) {
   require moved.size == lines.size
-  require every at, line in lines { line_has_moved(moved[at], line, semitones) }
+  require every at, line in lines { shift.line_has_moved(moved[at], line, semitones) }
   claim transpose.have_moved(chords_in(moved), chords_in(lines), semitones)
 
   last = lines.size - 1
