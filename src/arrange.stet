@@ -7,10 +7,9 @@ import ./key { Key }
 import ./shift { Shift, distance, shift_song, song_has_moved, song_is_spelled_for, target_key }
 import ./song { Line, Song, chords_in }
 import ./stand_in { Context }
-import ./star
 import ./transpose
 
-part proofs/arrange
+part proofs/arrange, proofs/minor
 
 pub data Request { from: Key? = none, shift: Shift? = none, player: Player? = none }
 
@@ -295,71 +294,4 @@ pub fn arrange(song: Song, request: Request) -> Arrangement? {
   }
 
   eased
-}
-
-spec fn stays_minor(shown: Chord, chord: Chord) -> Bool {
-  if chord.says_minor and shown.tones[4] {
-    chord.bass is some(bass) and bass.pitch() == (chord.root.pitch() + 4).floor_mod(12)
-  }
-}
-
-spec fn song_stays_minor(shown: Song, song: Song) -> Bool {
-  shown.lines.size == song.lines.size and every at, line in song.lines {
-    shown.lines[at].changes.size == line.changes.size and every index, change in line.changes {
-      stays_minor(shown.lines[at].changes[index].chord, change.chord)
-    }
-  }
-}
-
-// A chord that's named as minor is never played with a major third, unless that's its bass.
-pub proof fn minor_chords_stay_minor(song: Song, request: Request) {
-  claim if arrange(song, request) returns some(arranged) {
-    song_stays_minor(arranged.song, song)
-  } by {
-    if arrange(song, request) returns some(arranged) {
-      semitones = distance(arranged.old_key, arranged.key) - (arranged.capo?.fret else 0)
-      if request.player is some(player) and player.wants_stand_ins {
-        minor_shapes = stand_in.minor_shapes_in(song, arranged.old_key)
-        context = Context { key: arranged.capo?.key else arranged.key, minor_shapes }
-        easing_keeps_minor(arranged.song, song, arranged.old_key, semitones, player, context)
-      } else {
-        // This keeps the search short.
-        moving_keeps_minor(arranged.song, song, semitones)
-      }
-    }
-  }
-}
-
-// The song with a star on each chord whose shape the heading lists as unfamiliar.
-pub fn Arrangement.starred_song(self) -> Song {
-  claim if @capo is some(advice) {
-    star.has_stars(result, @song, advice.unfamiliar)
-  } else {
-    identical(result, @song)
-  }
-
-  advice = @capo else return @song
-  star.star_listed(@song, advice.unfamiliar)
-}
-
-spec fn stars_just_unknown(song: Song, player: Player) -> Bool {
-  every line in song.lines {
-    every change in line.changes {
-      change.is_starred == not player.known.has(shape_of(change.chord))
-    }
-  }
-}
-
-// The player is never caught out by a chord that has no star, or put off one that they know.
-pub proof fn stars_are_on_unknown_chords(song: Song, request: Request) {
-  claim if request.player is some(player) and arrange(song, request) returns some(arranged) {
-    stars_just_unknown(arranged.starred_song(), player)
-  } by {
-    if request.player is some(player)
-        and arrange(song, request) returns some(arranged)
-        and arranged.capo is some(advice)
-        and arranged.starred_song() returns starred {
-      listed_stars_are_unknown(starred, arranged.song, advice.unfamiliar, player)
-    }
-  }
 }

@@ -11,6 +11,7 @@ import ./layout { PageWidth }
 import ./sheet
 import ./shift { Shift, WrongMode }
 import ./song { Song }
+import ./star
 import ./warnings
 
 // Prints a song with its [bracketed] chords above the words.
@@ -62,7 +63,7 @@ fn Options.player(self) -> Player? {
 fn make_sheet(written: Song, request: Request, width: PageWidth, has_stars: Bool) -> Text {
   arrangement = arrange.arrange(written, request) else return sheet.draw(written, width)
   heading_lines = heading.lines_for(arrangement, has_stars)
-  shown = if has_stars { arrangement.starred_song() } else { arrangement.song }
+  shown = if has_stars { star.starred_song(arrangement) } else { arrangement.song }
   sheet.draw(shown.with_heading(heading_lines), width)
 }
 

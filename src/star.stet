@@ -1,7 +1,11 @@
 // Stars the chords whose shapes the player has to learn, for --mark. It runs once the song is
 // arranged, so it goes by the chords as they're shown.
+import ./arrange { Arrangement, Request }
+import ./capo { Player }
 import ./chord { Chord, Shape, shape_of }
-import ./song { Line, Song }
+import ./song { Line, Song, chords_in }
+
+part proofs/star
 
 spec fn line_has_stars(starred: Line, line: Line, shapes: [Shape]) -> Bool {
   starred.lyric == line.lyric
@@ -14,7 +18,7 @@ spec fn line_has_stars(starred: Line, line: Line, shapes: [Shape]) -> Bool {
 }
 
 // Whether just the chords that have a listed shape are starred, and nothing else has changed.
-pub spec fn has_stars(starred: Song, song: Song, listed: [Chord]) -> Bool {
+spec fn has_stars(starred: Song, song: Song, listed: [Chord]) -> Bool {
   starred.lines.size == song.lines.size and every at, line in song.lines {
     line_has_stars(starred.lines[at], line, listed.map(shape_of))
   }
@@ -29,9 +33,21 @@ fn star_line(line: Line, shapes: Set<Shape>) -> Line {
 }
 
 // Stars each chord that has the shape of a listed one, however it's spelled.
-pub fn star_listed(song: Song, listed: [Chord]) -> Song {
+fn star_listed(song: Song, listed: [Chord]) -> Song {
   claim has_stars(result, song, listed)
 
   shapes = Set.of(listed.map(shape_of))
   Song { lines: song.lines.map(line => star_line(line, shapes)) }
+}
+
+// The song with a star on each chord whose shape the heading lists as unfamiliar.
+pub fn starred_song(arranged: Arrangement) -> Song {
+  claim if arranged.capo is some(advice) {
+    has_stars(result, arranged.song, advice.unfamiliar)
+  } else {
+    identical(result, arranged.song)
+  }
+
+  advice = arranged.capo else return arranged.song
+  star_listed(arranged.song, advice.unfamiliar)
 }

@@ -112,62 +112,6 @@ proof fn easing_fits_counts(
   capo.easing_leaves_count(chords_in(eased.lines), chords_in(played.lines), player, context)
 }
 
-proof fn moving_keeps_minor(moved: Song, song: Song, semitones: Int) {
-  require song_has_moved(moved, song, semitones)
-  claim song_stays_minor(moved, song)
-}
-
-// A chord and its key move together, so a shape is named as minor in every key or in none.
-proof fn easing_keeps_minor(
-  shown: Song,
-  song: Song,
-  old_key: Key,
-  semitones: Int,
-  player: Player,
-  context: Context,
-) {
-  require song_is_moved_or_eased(shown, song, semitones, player, context)
-  require (distance(old_key, context.key) - semitones).floor_mod(12) == 0
-  require every line in song.lines {
-    every change in line.changes {
-      if change.chord.says_minor {
-        context.minor_shapes.has(stand_in.from_key_note(shape_of(change.chord), old_key))
-      }
-    }
-  }
-
-  claim song_stays_minor(shown, song)
-
-  prove every shape: Shape {
-    stand_in.from_key_note(lowered(shape, -semitones), context.key)
-      == stand_in.from_key_note(shape, old_key)
-  }
-
-  prove every shape: Shape {
-    moved = lowered(shape, -semitones)
-    (moved.bass == (moved.root + 4).floor_mod(12)) == (shape.bass == (shape.root + 4).floor_mod(12))
-  }
-}
-
-proof fn every_chord_is_counted(lines: [Line]) {
-  claim every line in lines {
-    every change in line.changes { chords_in(lines).has(change.chord) }
-  }
-
-  if not lines.is_empty() { every_chord_is_counted(lines[..lines.size - 1]) }
-}
-
-proof fn listed_stars_are_unknown(starred: Song, song: Song, listed: [Chord], player: Player) {
-  require star.has_stars(starred, song, listed)
-  require capo.lists_unknown(listed, chords_in(song.lines), player.known)
-  claim stars_just_unknown(starred, player)
-
-  every_chord_is_counted(song.lines)
-  prove every chord in chords_in(song.lines) {
-    listed.map(shape_of).has(shape_of(chord)) == not player.known.has(shape_of(chord))
-  }
-}
-
 proof fn octaves_dont_matter(moved: Song, song: Song, semitones: Int, other: Int) {
   require song_has_moved(moved, song, semitones), (semitones - other).floor_mod(12) == 0
   claim song_has_moved(moved, song, other)
