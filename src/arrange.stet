@@ -1,12 +1,13 @@
 // Puts a whole song in the key that its leader asked for, and in the shapes that suit its player.
 import ./capo { Fret, Player }
 import ./chord { Chord, Shape, lowered, shape_of }
+import ./context { Context, from_key_note }
 import ./easy { Swap }
 import ./guess
 import ./key { Key }
 import ./shift { Shift, distance, shift_song, song_has_moved, song_is_spelled_for, target_key }
 import ./song { Line, Song, chords_in }
-import ./stand_in { Context }
+import ./stand_in
 import ./transpose
 
 part proofs/arrange, proofs/minor
@@ -16,9 +17,9 @@ pub data Request { from: Key? = none, shift: Shift? = none, player: Player? = no
 // Whether it asks for a shift or a capo.
 pub fn Request.may_move_chords(self) -> Bool { @shift is not none or @player is not none }
 
-// `key` is the key of the shapes, as they'd sound without the capo. `swaps` is none unless the
+// `context` has the key of the shapes, as they'd sound without the capo. `swaps` is none unless the
 // player wants stand-ins.
-pub data Capo { fret: Fret, key: Key, unfamiliar: List<Chord>, swaps: List<Swap>? = none }
+pub data Capo { fret: Fret, context: Context, unfamiliar: List<Chord>, swaps: List<Swap>? = none }
 
 // `key` is the key that's heard. With a capo, the song's chords are the shapes to play.
 pub data Arrangement { song: Song, old_key: Key, key: Key, capo: Capo? = none }
@@ -71,94 +72,69 @@ spec fn song_is_moved_or_eased(
   }
 }
 
-fn with_capo(take sounding: Arrangement, player: Player, minor_shapes: Set<Shape>) -> Arrangement {
+fn with_capo(take sounding: Arrangement, heard: Context, player: Player) -> Arrangement {
+  proved require heard.key == sounding.key
   claim result.key == old sounding.key and result.old_key == old sounding.old_key
   claim result.capo is some(advice)
-    and advice.fret == capo.best_fret(
-      (old sounding).song.chords(),
-      Context { key: result.key, minor_shapes },
-      player,
-    )
+    and advice.fret == capo.best_fret((old sounding).song.chords(), heard, player)
     and song_has_moved(result.song, (old sounding).song, -advice.fret)
   claim result.capo is some(advice)
-    and advice.key == result.key.shifted(-advice.fret)
+    and identical(advice.context, heard.behind_capo(advice.fret))
     and if advice.fret == 0 {
       identical(result.song, old sounding.song)
     } else {
-      song_is_spelled_for(result.song, advice.key)
+      song_is_spelled_for(result.song, advice.context.key)
     }
 
   claim result.capo is some(advice)
-    and capo.is_best(
-      advice.fret,
-      chords_in(old sounding.song.lines),
-      Context { key: result.key, minor_shapes },
-      player,
-      0,
-    )
+    and capo.is_best(advice.fret, chords_in(old sounding.song.lines), heard, player, 0)
     and advice.swaps is none
     and advice.unfamiliar == capo.to_learn(chords_in(result.song.lines), player.known, 0)
     and capo.lists_unknown(advice.unfamiliar, chords_in(result.song.lines), player.known)
 
-  fret = capo.best_fret(sounding.song.chords(), Context { key: sounding.key, minor_shapes }, player)
-  key = sounding.key.shifted(-fret)
-  spec heard = sounding
-  song = if fret == 0 { sounding.song } else { shift_song(sounding.song, sounding.key, key) }
+  fret = capo.best_fret(sounding.song.chords(), heard, player)
+  context = heard.behind_capo(fret)
+  spec before = sounding.song
+  song = if fret == 0 { sounding.song } else { shift_song(sounding.song, heard.key, context.key) }
 
   // The two keys are a fret apart, give or take an octave.
-  proof octaves_dont_matter(song, heard.song, distance(heard.key, key), -fret)
+  proof octaves_dont_matter(song, before, distance(heard.key, context.key), -fret)
   unfamiliar = player.unfamiliar(song.chords())
   Arrangement {
     song,
     old_key: sounding.old_key,
     key: sounding.key,
-    capo: Capo { fret, key, unfamiliar },
+    capo: Capo { fret, context, unfamiliar },
   }
 }
 
-fn with_stand_ins(
-  arranged: Arrangement,
-  player: Player,
-  minor_shapes: Set<Shape>,
-  is_shifted: Bool,
-) -> Arrangement {
+fn with_stand_ins(arranged: Arrangement, player: Player) -> Arrangement {
   claim result.key == arranged.key and result.old_key == arranged.old_key
   claim arranged.capo is some(before)
     and result.capo is some(after)
     and after.fret == before.fret
-    and after.key == before.key
-    and easy.is_eased(
-      result.song,
-      arranged.song,
-      player,
-      Context { key: before.key, minor_shapes },
-      is_shifted or before.fret > 0,
-    )
+    and identical(after.context, before.context)
+    and easy.is_eased(result.song, arranged.song, player, before.context)
     and after.unfamiliar == capo.to_learn(chords_in(result.song.lines), player.known, 0)
     and capo.lists_unknown(after.unfamiliar, chords_in(result.song.lines), player.known)
-    and after.swaps == easy.swaps(
-      before.unfamiliar,
-      player,
-      Context { key: before.key, minor_shapes },
-      is_shifted or before.fret > 0,
-    )
+    and after.swaps == easy.swaps(before.unfamiliar, player, before.context)
 
   advice = arranged.capo else panic("the capo is placed first")
-  is_respelled = is_shifted or advice.fret > 0
-  context = Context { key: advice.key, minor_shapes }
-  song = easy.ease(arranged.song, player, context, is_respelled)
-  swaps = easy.swaps(advice.unfamiliar, player, context, is_respelled)
+  song = easy.ease(arranged.song, player, advice.context)
+  swaps = easy.swaps(advice.unfamiliar, player, advice.context)
+  unfamiliar = player.unfamiliar(song.chords())
   Arrangement {
     song,
     old_key: arranged.old_key,
     key: arranged.key,
-    capo: Capo {
-      fret: advice.fret,
-      key: advice.key,
-      unfamiliar: player.unfamiliar(song.chords()),
-      swaps,
-    },
+    capo: Capo { ..advice, unfamiliar, swaps },
   }
+}
+
+// Returns the context of the song as it's heard, in `key`.
+fn Request.heard_context(self, song: Song, old_key: Key, key: Key) -> Context {
+  written = Context.as_written(song, old_key)
+  if @shift is none { written } else { written.shifted_to(key) }
 }
 
 // Returns none if there's nothing to do: nothing was asked for, or the song has no key.
@@ -168,9 +144,8 @@ pub fn arrange(song: Song, request: Request) -> Arrangement? {
     fret = arranged.capo?.fret else 0
     semitones = distance(arranged.old_key, arranged.key) - fret
     if request.player is some(player) and player.wants_stand_ins {
-      minor_shapes = stand_in.minor_shapes_in(song, arranged.old_key)
-      context = Context { key: arranged.capo?.key else arranged.key, minor_shapes }
-      song_is_moved_or_eased(arranged.song, song, semitones, player, context)
+      arranged.capo is some(advice)
+        and song_is_moved_or_eased(arranged.song, song, semitones, player, advice.context)
     } else {
       song_has_moved(arranged.song, song, semitones)
     }
@@ -194,22 +169,23 @@ pub fn arrange(song: Song, request: Request) -> Arrangement? {
   claim if succeeds and result is some(arranged) {
     if request.shift is none and (arranged.capo?.fret else 0) == 0 {
       if request.player is some(player) and player.wants_stand_ins {
-        minor_shapes = stand_in.minor_shapes_in(song, arranged.old_key)
-        context = Context { key: arranged.key, minor_shapes }
-        easy.is_eased(arranged.song, song, player, context, is_respelled: false)
+        easy.is_eased(arranged.song, song, player, Context.as_written(song, arranged.old_key))
       } else {
         identical(arranged.song, song)
       }
     } else {
-      song_is_spelled_for(arranged.song, arranged.capo?.key else arranged.key)
+      song_is_spelled_for(arranged.song, arranged.capo?.context.key else arranged.key)
     }
   }
 
-  // The capo raises the key that's played to the one that's heard.
+  // The capo raises the key that's played to the one that's heard. Stand-ins go by that key, and by
+  // the shapes that the written song names as minor.
   claim if succeeds and result is some(arranged) and arranged.capo is some(advice) {
-    distance(advice.key, arranged.key).floor_mod(12) == advice.fret
-      and advice.key.mode == arranged.key.mode
-      and (advice.fret > 0 or advice.key == arranged.key)
+    played = advice.context
+    distance(played.key, arranged.key).floor_mod(12) == advice.fret
+      and played.key.mode == arranged.key.mode
+      and (advice.fret > 0 or played.key == arranged.key)
+      and identical(played.minor_shapes, Context.as_written(song, arranged.old_key).minor_shapes)
   }
 
   claim if succeeds and result is some(arranged) { arranged.key.mode == arranged.old_key.mode }
@@ -219,24 +195,16 @@ pub fn arrange(song: Song, request: Request) -> Arrangement? {
   // fret.
   claim if succeeds and result is some(arranged) and request.player is some(player) {
     written = chords_in(song.lines)
-    shift = distance(arranged.old_key, arranged.key)
-    minor_shapes = stand_in.minor_shapes_in(song, arranged.old_key)
+    semitones = distance(arranged.old_key, arranged.key)
+    heard = request.heard_context(song, arranged.old_key, arranged.key)
     arranged.capo is some(advice)
-      and capo.is_best(
-        advice.fret,
-        written,
-        Context { key: arranged.key, minor_shapes },
-        player,
-        shift,
-      )
+      and heard.key == arranged.key
+      and identical(advice.context, heard.behind_capo(advice.fret))
+      and capo.is_best(advice.fret, written, heard, player, semitones)
       and capo.lists_unknown(advice.unfamiliar, chords_in(arranged.song.lines), player.known)
       and (advice.swaps is not none) == player.wants_stand_ins
-      and (advice.unfamiliar.size, advice.swaps?.size else 0) == capo.burden(
-        written,
-        player,
-        Context { key: advice.key, minor_shapes },
-        advice.fret - shift,
-      )
+      and (advice.unfamiliar.size, advice.swaps?.size else 0)
+        == capo.burden(written, player, advice.context, advice.fret - semitones)
   }
 
   // A request is never ignored, and only a key in the other mode is refused.
@@ -265,32 +233,21 @@ pub fn arrange(song: Song, request: Request) -> Arrangement? {
 
   player = request.player else return sounding
   spec heard = sounding.song
-  minor_shapes = stand_in.minor_shapes_in(song, old_key)
-  arranged = with_capo(sounding, player, minor_shapes)
+  context = request.heard_context(song, old_key, sounding.key)
+  arranged = with_capo(sounding, context, player)
+  spec semitones = distance(old_key, arranged.key)
+  spec fret = arranged.capo?.fret else 0
   proof {
-    semitones = distance(old_key, arranged.key)
-    fret = arranged.capo?.fret else 0
     moves_add_up(song, heard, arranged.song, semitones, fret)
-    context = Context { key: arranged.key, minor_shapes }
     advice_fits_written_song(song, heard, arranged.song, context, player, semitones, fret)
   }
 
   if not player.wants_stand_ins { return arranged }
-  eased = with_stand_ins(arranged, player, minor_shapes, is_shifted: request.shift is not none)
+  eased = with_stand_ins(arranged, player)
   proof {
-    fret = arranged.capo?.fret else 0
-    context = Context { key: arranged.capo?.key else arranged.key, minor_shapes }
-    is_respelled = request.shift is not none or fret > 0
-    easing_follows_move(
-      song,
-      arranged.song,
-      eased.song,
-      distance(old_key, arranged.key) - fret,
-      player,
-      context,
-      is_respelled,
-    )
-    easing_fits_counts(arranged.song, eased.song, player, context, is_respelled)
+    played = context.behind_capo(fret)
+    easing_follows_move(song, arranged.song, eased.song, semitones - fret, player, played)
+    easing_fits_counts(arranged.song, eased.song, player, played)
   }
 
   eased

@@ -1,6 +1,7 @@
 // Chooses where to put the capo.
 import ./chord { Chord, Shape, lowered, shape_of }
-import ./stand_in { Context }
+import ./context { Context }
+import ./stand_in
 import ./transpose
 
 part proofs/capo
@@ -50,15 +51,14 @@ spec fn left_to_learn(sounds: [Shape], known: [Shape], fret: Int) -> Int {
 spec fn burden_of_shapes(
   sounds: [Shape],
   player: Player,
-  context: Context,
+  played: Context,
   fret: Int,
 ) -> (Int, Int) {
   opaque
 
   unknown = left_to_learn(sounds, player.known, fret)
   if not player.wants_stand_ins { return (unknown, 0) }
-  replaced =
-    sounds.count(sound => stand_in.is_replaced(lowered(sound, fret), player.known, context))
+  replaced = sounds.count(sound => stand_in.is_replaced(lowered(sound, fret), player.known, played))
   (unknown - replaced, replaced)
 }
 
@@ -72,40 +72,34 @@ pub spec fn to_learn(chords: [Chord], known: [Shape], semitones: Int) -> [Chord]
   if is_new and not can_play(shape_of(last), known, semitones) { found + [last] } else { found }
 }
 
-// How many of those shapes have a stand-in, if the player wants them. The context's key is the one
-// that's played.
-pub spec fn to_replace(chords: [Chord], player: Player, context: Context, semitones: Int) -> Int {
+// How many of those shapes have a stand-in, if the player wants them.
+pub spec fn to_replace(chords: [Chord], player: Player, played: Context, semitones: Int) -> Int {
   if not player.wants_stand_ins { return 0 }
   to_learn(chords, player.known, semitones).count(chord => {
-    stand_in.is_replaced(lowered(shape_of(chord), semitones), player.known, context)
+    stand_in.is_replaced(lowered(shape_of(chord), semitones), player.known, played)
   })
 }
 
 // How many shapes are left unfamiliar, and how many are replaced.
-pub spec fn burden(
-  chords: [Chord],
-  player: Player,
-  context: Context,
-  semitones: Int,
-) -> (Int, Int) {
+pub spec fn burden(chords: [Chord], player: Player, played: Context, semitones: Int) -> (Int, Int) {
   opaque
 
-  replaced = to_replace(chords, player, context, semitones)
+  replaced = to_replace(chords, player, played, semitones)
   (to_learn(chords, player.known, semitones).size - replaced, replaced)
 }
 
 // Whether no allowed fret is less of a burden, and no lower one as little, when the chords are to
-// sound in the context's key, `shift` semitones above how they're written.
+// sound in the key that's heard, `shift` semitones above how they're written.
 pub spec fn is_best(
   fret: Fret,
   chords: [Chord],
-  context: Context,
+  heard: Context,
   player: Player,
   shift: Int,
 ) -> Bool {
   fret <= player.max_fret and every other_fret in 0..player.max_fret + 1 {
-    chosen = burden(chords, player, context.shifted(-fret), fret - shift)
-    other = burden(chords, player, context.shifted(-other_fret), other_fret - shift)
+    chosen = burden(chords, player, heard.behind_capo(fret), fret - shift)
+    other = burden(chords, player, heard.behind_capo(other_fret), other_fret - shift)
     chosen < other or (chosen == other and fret <= other_fret)
   }
 }
@@ -133,16 +127,15 @@ fn count_unfamiliar(sounds: [Shape], known: [Shape], fret: Fret) -> Int {
   sounds.count(sound => not is_familiar(sound, known, fret))
 }
 
-// Counts the shapes that are left unfamiliar, and then those that are replaced. The context's key
-// is the one that's heard.
-fn cost(sounds: [Shape], context: Context, player: Player, fret: Fret) -> (Int, Int) {
-  claim result == burden_of_shapes(sounds, player, context.shifted(-fret), fret)
+// Counts the shapes that are left unfamiliar, and then those that are replaced.
+fn cost(sounds: [Shape], heard: Context, player: Player, fret: Fret) -> (Int, Int) {
+  claim result == burden_of_shapes(sounds, player, heard.behind_capo(fret), fret)
 
   unknown = count_unfamiliar(sounds, player.known, fret)
   if not player.wants_stand_ins { return (unknown, 0) }
-  played_in = context.shifted(-fret)
+  played = heard.behind_capo(fret)
   replaced = sounds.count(sound => {
-    stand_in.find(chord.lower(sound, fret), player.known, played_in) is not none
+    stand_in.find(chord.lower(sound, fret), player.known, played) is not none
   })
 
   (unknown - replaced, replaced)
@@ -161,29 +154,28 @@ fn distinct_shapes(chords: [Chord]) -> List<Shape> {
   shapes.keys()
 }
 
-// Returns the lowest of the frets that cost least. The chords are in the context's key, as they're
-// to be heard.
-pub fn best_fret(chords: [Chord], context: Context, player: Player) -> Fret {
-  claim is_best(result, chords, context, player, 0)
+// Returns the lowest of the frets that cost least. The chords are as they're to be heard.
+pub fn best_fret(chords: [Chord], heard: Context, player: Player) -> Fret {
+  claim is_best(result, chords, heard, player, 0)
 
   sounds = distinct_shapes(chords)
   prove every fret in 0..12 {
-    burden_of_shapes(sounds, player, context.shifted(-fret), fret)
-      == burden(chords, player, context.shifted(-fret), fret)
+    burden_of_shapes(sounds, player, heard.behind_capo(fret), fret)
+      == burden(chords, player, heard.behind_capo(fret), fret)
   } by {
-    counts_agree(chords, player, context.shifted(-fret), fret)
+    counts_agree(chords, player, heard.behind_capo(fret), fret)
   }
 
-  var best: Fret = 0, least = cost(sounds, context, player, 0)
+  var best: Fret = 0, least = cost(sounds, heard, player, 0)
   for fret in 1..player.max_fret + 1 {
     invariant best < fret
-      and least == burden_of_shapes(sounds, player, context.shifted(-best), best)
+      and least == burden_of_shapes(sounds, player, heard.behind_capo(best), best)
     invariant every lower in 0..fret {
-      other = burden_of_shapes(sounds, player, context.shifted(-lower), lower)
+      other = burden_of_shapes(sounds, player, heard.behind_capo(lower), lower)
       least < other or (least == other and best <= lower)
     }
 
-    here = cost(sounds, context, player, fret)
+    here = cost(sounds, heard, player, fret)
     if here < least {
       best = fret
       least = here

@@ -1,8 +1,9 @@
 import ./named { key_named }
+import ./song
 
 fn player(known: Str, max_fret: Fret = 11) -> Player { Player(chord.parse_list(known), max_fret) }
 
-fn in_c_major() -> Context { Context { key: key_named("C"), minor_shapes: Set() } }
+fn in_c_major() -> Context { Context.as_written(song.parse(""), key_named("C")) }
 
 // The key matters only to stand-ins.
 fn fret_for(names: Str, known: Str, max_fret: Fret = 11) -> Fret {

@@ -15,7 +15,7 @@ pub fn lines_for(arranged: Arrangement, has_stars: Bool) -> List<Text> {
     if advice.fret == 0 {
       result[1] == "Capo: none"
     } else {
-      result[1] == "Capo: fret {advice.fret} (play in {advice.key})"
+      result[1] == "Capo: fret {advice.fret} (play in {advice.context.key})"
     }
   }
 
@@ -47,7 +47,11 @@ pub fn lines_for(arranged: Arrangement, has_stars: Bool) -> List<Text> {
   unfamiliar = advice.unfamiliar.map(found => if has_stars { "{found}*" } else { "{found}" })
   var lines: List<Text> = [
     key_line,
-    if advice.fret == 0 { "Capo: none" } else { "Capo: fret {advice.fret} (play in {advice.key})" },
+    if advice.fret == 0 {
+      "Capo: none"
+    } else {
+      "Capo: fret {advice.fret} (play in {advice.context.key})"
+    },
     "Unfamiliar shapes: {listed_or_none(unfamiliar)}",
   ]
   if advice.swaps is some(swaps) {

@@ -1,37 +1,8 @@
 // Finds a shape that the player knows, to play in place of one that they don't.
-import ./chord { Shape, shape_of }
-import ./key { Key }
+import ./chord { Shape }
+import ./context { Context, from_key_note }
 import ./note
 import ./quality { Tones }
-import ./song { Song }
-
-// What a song tells of a third that's missing: the key that it's played in, and the shapes that it
-// names as minor anywhere. Those are measured from the key note, so they're the same in every key.
-pub data Context { key: Key, minor_shapes: Set<Shape> }
-
-pub fn Context.shifted(self, semitones: Int) -> Context {
-  Context { ..self, key: @key.shifted(semitones) }
-}
-
-pub fn from_key_note(shape: Shape, key: Key) -> Shape {
-  claim result == chord.lowered(shape, key.tonic().pitch())
-
-  chord.lower(shape, key.tonic().pitch())
-}
-
-// `key` is the key that the song is written in.
-pub fn minor_shapes_in(song: Song, key: Key) -> Set<Shape> {
-  claim every shape: Shape {
-    result.has(shape) == any line in song.lines {
-      any change in line.changes {
-        change.chord.says_minor and from_key_note(shape_of(change.chord), key) == shape
-      }
-    }
-  }
-
-  named_minor = song.lines.flat_map(line => line.changes.filter(change => change.chord.says_minor))
-  Set.of(named_minor.map(change => from_key_note(shape_of(change.chord), key)))
-}
 
 spec fn may_stand_in(other: Shape, shape: Shape) -> Bool {
   other.root == shape.root

@@ -1,13 +1,12 @@
-import ./chord
 import ./named { chord_named, key_named }
+import ./song
 
 // Returns the name of the stand-in, as it's listed.
 fn stand_in_for(name: Str, known: Str, key: Str = "C") -> Text? {
   listed = chord.parse_list(known)
   shape = chord.shape_of(chord_named(name))
-  played_in = key_named(key)
-  minor_shapes = minor_shapes_in(song.parse("[{name}]"), played_in)
-  "{listed[try find(shape, listed.map(chord.shape_of), Context { key: played_in, minor_shapes })]}"
+  in_song = Context.as_written(song.parse("[{name}]"), key_named(key))
+  "{listed[try find(shape, listed.map(chord.shape_of), in_song)]}"
 }
 
 test "a known shape stays, however it's spelled" {

@@ -25,17 +25,24 @@ proof fn advice_fits_written_song(
   require song_has_moved(heard, written, shift), song_has_moved(played, heard, -fret)
   require capo.is_best(fret, chords_in(heard.lines), context, player, 0)
   claim capo.is_best(fret, chords_in(written.lines), context, player, shift)
-  claim capo.burden(chords_in(played.lines), player, context.shifted(-fret), 0)
-    == capo.burden(chords_in(written.lines), player, context.shifted(-fret), fret - shift)
+  claim capo.burden(chords_in(played.lines), player, context.behind_capo(fret), 0)
+    == capo.burden(chords_in(written.lines), player, context.behind_capo(fret), fret - shift)
 
   sounds = chords_in(heard.lines)
   chords_move_with_lines(heard.lines, written.lines, shift)
-  capo.moving_keeps_count(chords_in(played.lines), sounds, -fret, player, context.shifted(-fret), 0)
+  capo.moving_keeps_count(
+    chords_in(played.lines),
+    sounds,
+    -fret,
+    player,
+    context.behind_capo(fret),
+    0,
+  )
 
   // Every fret's count is the same for the written song, so the same fret is best.
   prove every other in 0..12 {
-    capo.burden(sounds, player, context.shifted(-other), other)
-      == capo.burden(chords_in(written.lines), player, context.shifted(-other), other - shift)
+    capo.burden(sounds, player, context.behind_capo(other), other)
+      == capo.burden(chords_in(written.lines), player, context.behind_capo(other), other - shift)
   } by {
     // Shifting the song up leaves as much to learn as moving the capo down by the same amount.
     capo.moving_keeps_count(
@@ -43,7 +50,7 @@ proof fn advice_fits_written_song(
       chords_in(written.lines),
       shift,
       player,
-      context.shifted(-other),
+      context.behind_capo(other),
       other,
     )
   }
@@ -61,45 +68,30 @@ proof fn easing_follows_move(
   semitones: Int,
   player: Player,
   context: Context,
-  is_respelled: Bool,
 ) {
   require song_has_moved(played, written, semitones)
-  require easy.is_eased(eased, played, player, context, is_respelled)
+  require easy.is_eased(eased, played, player, context)
   claim song_is_moved_or_eased(eased, written, semitones, player, context)
-  claim if is_respelled and song_is_spelled_for(played, context.key) {
+  claim if context.is_respelled and song_is_spelled_for(played, context.key) {
     song_is_spelled_for(eased, context.key)
   }
 }
 
-proof fn chords_ease_with_lines(
-  eased: [Line],
-  lines: [Line],
-  player: Player,
-  context: Context,
-  is_respelled: Bool,
-) {
+proof fn chords_ease_with_lines(eased: [Line], lines: [Line], player: Player, context: Context) {
   require eased.size == lines.size
-  require every at, line in lines {
-    easy.line_is_eased(eased[at], line, player, context, is_respelled)
-  }
+  require every at, line in lines { easy.line_is_eased(eased[at], line, player, context) }
 
   claim capo.are_eased(chords_in(eased), chords_in(lines), player.known, context)
 
   last = lines.size - 1
   if last >= 0 {
-    chords_ease_with_lines(eased[..last], lines[..last], player, context, is_respelled)
+    chords_ease_with_lines(eased[..last], lines[..last], player, context)
   }
 }
 
 // The capo's search counts the song before its stand-ins are in, and the heading counts it after.
-proof fn easing_fits_counts(
-  played: Song,
-  eased: Song,
-  player: Player,
-  context: Context,
-  is_respelled: Bool,
-) {
-  require player.wants_stand_ins, easy.is_eased(eased, played, player, context, is_respelled)
+proof fn easing_fits_counts(played: Song, eased: Song, player: Player, context: Context) {
+  require player.wants_stand_ins, easy.is_eased(eased, played, player, context)
   claim capo.burden(chords_in(played.lines), player, context, 0)
     == (
       capo.to_learn(chords_in(eased.lines), player.known, 0).size,
@@ -107,7 +99,7 @@ proof fn easing_fits_counts(
         .filter(chord => stand_in.is_replaced(shape_of(chord), player.known, context)).size,
     )
 
-  chords_ease_with_lines(eased.lines, played.lines, player, context, is_respelled)
+  chords_ease_with_lines(eased.lines, played.lines, player, context)
   capo.replacing_counts_swaps(chords_in(played.lines), player, context)
   capo.easing_leaves_count(chords_in(eased.lines), chords_in(played.lines), player, context)
 }

@@ -22,10 +22,10 @@ pub proof fn minor_chords_stay_minor(song: Song, request: Request) {
   } by {
     if arrange(song, request) returns some(arranged) {
       semitones = distance(arranged.old_key, arranged.key) - (arranged.capo?.fret else 0)
-      if request.player is some(player) and player.wants_stand_ins {
-        minor_shapes = stand_in.minor_shapes_in(song, arranged.old_key)
-        context = Context { key: arranged.capo?.key else arranged.key, minor_shapes }
-        easing_keeps_minor(arranged.song, song, arranged.old_key, semitones, player, context)
+      if request.player is some(player)
+          and player.wants_stand_ins
+          and arranged.capo is some(advice) {
+        easing_keeps_minor(arranged.song, song, arranged.old_key, semitones, player, advice.context)
       } else {
         // This keeps the search short.
         moving_keeps_minor(arranged.song, song, semitones)
@@ -53,7 +53,7 @@ proof fn easing_keeps_minor(
   require every line in song.lines {
     every change in line.changes {
       if change.chord.says_minor {
-        context.minor_shapes.has(stand_in.from_key_note(shape_of(change.chord), old_key))
+        context.minor_shapes.has(from_key_note(shape_of(change.chord), old_key))
       }
     }
   }
@@ -61,8 +61,7 @@ proof fn easing_keeps_minor(
   claim song_stays_minor(shown, song)
 
   prove every shape: Shape {
-    stand_in.from_key_note(lowered(shape, -semitones), context.key)
-      == stand_in.from_key_note(shape, old_key)
+    from_key_note(lowered(shape, -semitones), context.key) == from_key_note(shape, old_key)
   }
 
   prove every shape: Shape {
