@@ -30,7 +30,7 @@ test "the advice matches a search of every fret" (
   written = song.parse(grips.map(grip => "[{grip.name()}]la").join("\n"))
   request = Request { shift: :by_semitones(semitones), player: Player(parsed(known), max_fret) }
   arranged = arrange(written, request) else panic("the song has a chord")
-  advice = arranged.capo else panic("there's a player")
+  advice = arranged.advice else panic("there's a player")
 
   expect advice.fret == fret
   expect advice.unfamiliar.map(chord.shape_of) == shapes(guitar.to_learn(played, known))

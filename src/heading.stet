@@ -4,14 +4,14 @@ import ./arrange { Arrangement }
 // The lines that go above the song. They name the old key, so that a wrong guess is noticed.
 pub fn lines_for(arranged: Arrangement, has_stars: Bool) -> List<Text> {
   claim result.size
-    == if arranged.capo is none { 1 } else if arranged.capo?.swaps is none { 3 } else { 4 }
+    == if arranged.advice is none { 1 } else if arranged.advice?.swaps is none { 3 } else { 4 }
   claim if arranged.key == arranged.old_key {
     result[0] == "Key: {arranged.key}"
   } else {
     result[0] == "Key: {arranged.key} (from {arranged.old_key})"
   }
 
-  claim if arranged.capo is some(advice) {
+  claim if arranged.advice is some(advice) {
     if advice.fret == 0 {
       result[1] == "Capo: none"
     } else {
@@ -19,7 +19,7 @@ pub fn lines_for(arranged: Arrangement, has_stars: Bool) -> List<Text> {
     }
   }
 
-  claim if arranged.capo is some(advice) {
+  claim if arranged.advice is some(advice) {
     if advice.unfamiliar.is_empty() {
       result[2] == "Unfamiliar shapes: none"
     } else {
@@ -29,7 +29,7 @@ pub fn lines_for(arranged: Arrangement, has_stars: Bool) -> List<Text> {
     }
   }
 
-  claim if arranged.capo?.swaps is some(swaps) {
+  claim if arranged.advice?.swaps is some(swaps) {
     if swaps.is_empty() {
       result[3] == "Easier shapes: none"
     } else {
@@ -43,7 +43,7 @@ pub fn lines_for(arranged: Arrangement, has_stars: Bool) -> List<Text> {
     "Key: {arranged.key} (from {arranged.old_key})"
   }
 
-  advice = arranged.capo else return [key_line]
+  advice = arranged.advice else return [key_line]
   unfamiliar = advice.unfamiliar.map(found => if has_stars { "{found}*" } else { "{found}" })
   var lines: List<Text> = [
     key_line,

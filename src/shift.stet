@@ -67,3 +67,8 @@ pub fn target_key(old_key: Key, shift: Shift) -> Key {
     :to_key(asked) => fail WrongMode { old_key, asked }
   }
 }
+
+pub proof fn octaves_dont_matter(moved: Song, song: Song, semitones: Int, other: Int) {
+  require song_has_moved(moved, song, semitones), (semitones - other).floor_mod(12) == 0
+  claim song_has_moved(moved, song, other)
+}

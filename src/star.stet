@@ -42,12 +42,12 @@ fn star_listed(song: Song, listed: [Chord]) -> Song {
 
 // The song with a star on each chord whose shape the heading lists as unfamiliar.
 pub fn starred_song(arranged: Arrangement) -> Song {
-  claim if arranged.capo is some(advice) {
+  claim if arranged.advice is some(advice) {
     has_stars(result, arranged.song, advice.unfamiliar)
   } else {
     identical(result, arranged.song)
   }
 
-  advice = arranged.capo else return arranged.song
+  advice = arranged.advice else return arranged.song
   star_listed(arranged.song, advice.unfamiliar)
 }

@@ -103,8 +103,3 @@ proof fn easing_fits_counts(played: Song, eased: Song, player: Player, context: 
   capo.replacing_counts_swaps(chords_in(played.lines), player, context)
   capo.easing_leaves_count(chords_in(eased.lines), chords_in(played.lines), player, context)
 }
-
-proof fn octaves_dont_matter(moved: Song, song: Song, semitones: Int, other: Int) {
-  require song_has_moved(moved, song, semitones), (semitones - other).floor_mod(12) == 0
-  claim song_has_moved(moved, song, other)
-}

@@ -21,10 +21,10 @@ pub proof fn minor_chords_stay_minor(song: Song, request: Request) {
     song_stays_minor(arranged.song, song)
   } by {
     if arrange(song, request) returns some(arranged) {
-      semitones = distance(arranged.old_key, arranged.key) - (arranged.capo?.fret else 0)
+      semitones = distance(arranged.old_key, arranged.key) - (arranged.advice?.fret else 0)
       if request.player is some(player)
           and player.wants_stand_ins
-          and arranged.capo is some(advice) {
+          and arranged.advice is some(advice) {
         easing_keeps_minor(arranged.song, song, arranged.old_key, semitones, player, advice.context)
       } else {
         // This keeps the search short.

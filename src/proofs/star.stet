@@ -17,7 +17,7 @@ pub proof fn stars_are_on_unknown_chords(song: Song, request: Request) {
   } by {
     if request.player is some(player)
         and arrange.arrange(song, request) returns some(arranged)
-        and arranged.capo is some(advice)
+        and arranged.advice is some(advice)
         and starred_song(arranged) returns starred {
       listed_stars_are_unknown(starred, arranged.song, advice.unfamiliar, player)
     }
