@@ -1,4 +1,5 @@
 // What a chord's stand-in depends on, from the rest of its song.
+import ./capo { Fret }
 import ./chord { Shape, shape_of }
 import ./key { Key }
 import ./song { Song }
@@ -45,9 +46,9 @@ pub fn Context.shifted_to(self, key: Key) -> Context {
 }
 
 // Returns the context of the shapes that are played, given that of the chords that are heard.
-pub fn Context.behind_capo(self, fret: Int) -> Context {
+pub fn Context.behind_capo(self, fret: Fret) -> Context {
   claim result.key == @key.shifted(-fret) and identical(result.minor_shapes, @minor_shapes)
-  claim result.is_respelled == (@is_respelled or fret != 0)
+  claim result.is_respelled == (@is_respelled or fret > 0)
 
   if fret == 0 { self } else { @shifted_to(@key.shifted(-fret)) }
 }
