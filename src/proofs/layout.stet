@@ -28,6 +28,8 @@ proof fn phrase_is_over(cells: [Cell], phrase: Phrase, start: Int, limit: Int, p
   require phrase.fits(cells, page_width), phrase.start < limit
   claim phrase.end <= limit
 
+  // One that did would begin on this row, with a word that can't start the next, since it's inside
+  // another phrase.
   prove every other: Phrase {
     if other.fits(cells, page_width) and other.start < limit < other.end {
       start < other.start
