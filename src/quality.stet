@@ -88,6 +88,9 @@ table Word | spellings: Str | adds: [Int] | implies: [Int] = [] | removes: [Int]
   footnote        | "*"                          | []
 }
 
+const all_spellings: List<(Text, Word)> =
+  Word.all.flat_map(word => word.spellings.words().map(spelling => ("{spelling}", word)))
+
 // Other ways to write a part of a word, each with the way that the table has it.
 const variants: List<(Text, Text)> = [
   ("♭", "b"),
@@ -118,16 +121,12 @@ fn in_plain_spelling(quality: Str) -> Text {
 fn read_word(text: Str, is_first: Bool) -> (Word, Str)? {
   first_byte = try text.get(0)
   var found: Word? = none, size = 0
-  for word in Word.all {
-    if word.opens and not is_first { continue }
-
-    // Splitting the spellings is the slow part of reading a song, and few rows can match.
-    if not word.spellings.bytes.has(first_byte) { continue }
-    for spelling in word.spellings.words() {
-      if spelling.size > size and text.starts_with(spelling) {
-        found = word
-        size = spelling.size
-      }
+  for (spelling, word) in all_spellings {
+    // Testing one byte first is quicker, and rules out nearly all of them.
+    if spelling[0] != first_byte or (word.opens and not is_first) { continue }
+    if spelling.size > size and text.starts_with(spelling) {
+      found = word
+      size = spelling.size
     }
   }
 
