@@ -60,11 +60,12 @@ fn Options.player(self) -> Player? {
   Player(listed, @max_capo else capo.default_max_fret, wants_stand_ins: @easy)
 }
 
-fn make_sheet(written: Song, request: Request, width: PageWidth, has_stars: Bool) -> Text {
-  arrangement = arrange.arrange(written, request) else return sheet.draw(written, width)
+// It takes the written song, so that a long one is freed before the sheet is drawn.
+fn song_to_draw(take written: Song, request: Request, has_stars: Bool) -> Song {
+  arrangement = arrange.arrange(written, request) else return written
   heading_lines = heading.lines_for(arrangement, has_stars)
   shown = if has_stars { star.starred_song(arrangement) } else { arrangement.song }
-  sheet.draw(shown.with_heading(heading_lines), width)
+  shown.with_heading(heading_lines)
 }
 
 fn wrong_mode_message(wrong: WrongMode) -> Text {
@@ -77,8 +78,8 @@ fn report_error(exit_code: u8, message: Str) -> u8 {
   io.report(exit_code, "songsheet: {system.unquoted_line(message)}")
 }
 
-fn warn(song_text: Str, written: Song) uses Log {
-  for found in warnings.find_all(song_text, written) {
+fn warn(song_text: Str, has_chords: Bool) uses Log {
+  for found in warnings.find_all(song_text, has_chords) {
     Log.line("songsheet: {system.unquoted_line(found.message())}")
   }
 }
@@ -100,11 +101,13 @@ fn main() -> u8 {
 
   text = input.utf8() else return report_error(1, "the song isn't UTF-8 text")
   written = song.parse(text)
-  output = make_sheet(written, request, options.width, has_stars: options.mark) catch wrong {
+  has_chords = written.has_chords()
+  shown = song_to_draw(written, request, has_stars: options.mark) catch wrong {
     return report_error(2, wrong_mode_message(wrong))
   }
 
-  io.write_stdout(output) catch e { return report_error(1, "the sheet is incomplete: {e}") }
-  if request.may_move_chords() { warn(text, written) }
+  drawn = sheet.draw(shown, options.width)
+  io.write_stdout(drawn) catch e { return report_error(1, "the sheet is incomplete: {e}") }
+  if request.may_move_chords() { warn(text, has_chords) }
   0
 }

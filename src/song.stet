@@ -58,6 +58,8 @@ pub fn Song.chords(self) -> List<Chord> {
   @lines.flat_map(line => line.changes.map(change => change.chord))
 }
 
+pub fn Song.has_chords(self) -> Bool { @lines.any(line => not line.changes.is_empty()) }
+
 pub fn Song.with_heading(take self, heading: [Text]) -> Song {
   claim result.lines.size == heading.size + 1 + old @lines.size
   claim every at, text in heading {

@@ -2,7 +2,7 @@
 import unicode
 import ./cell
 import ./chord
-import ./song { Song }
+import ./song
 
 // A stray is a bracket that isn't a chord but seems to hold one, such as [G C] or [D/f#]. It stays
 // among the words, and so in the old key. `text` is what's inside it. Lines are counted from 1.
@@ -30,9 +30,8 @@ fn is_stray(bracketed: Str) -> Bool {
     and unicode.split_where(bracketed, is_separator).any(piece => chord.parse(piece) is not none)
 }
 
-// `written` is the song that was read from the text. Strays are found in the text and not in the
-// lyrics, where "[Intro: [G] C]" would seem to be one bracket.
-pub fn find_all(song_text: Str, written: Song) -> List<Warning> {
+// This reads the text and not the lyrics, where "[Intro: [G] C]" would seem to be one bracket.
+pub fn find_all(song_text: Str, has_chords: Bool) -> List<Warning> {
   var found = List<Warning>()
   for at, line in song.with_lf_endings(song_text).lines() {
     for after_open in line.split('[').list()[1..] {
@@ -42,6 +41,6 @@ pub fn find_all(song_text: Str, written: Song) -> List<Warning> {
     }
   }
 
-  if written.lines.all(line => line.changes.is_empty()) { found.push(:no_chords) }
+  if not has_chords { found.push(:no_chords) }
   found
 }

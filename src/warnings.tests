@@ -1,5 +1,5 @@
 fn strays(text: Str) -> List<Text> {
-  find_all(text, song.parse(text)).filter_map(found => {
+  find_all(text, has_chords: true).filter_map(found => {
     if found is :stray(line_number, inside) { "{line_number}: {inside}" } else { none }
   })
 }
