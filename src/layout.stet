@@ -280,7 +280,7 @@ fn break_in_word(cells: [Cell], start: Size, limit: Size, page_width: PageWidth)
 // `limit`. If the rest of the line doesn't fit, it ends at the first of these that there is:
 // 1. between words, but not between a word and a lead-in that fits on a row with it
 // 2. before the last chord of a run that leaves no room for its word
-// 3. where a chord starts, inside a word that's too long for a row
+// 3. where the last chord starts, as in a word that's too long for a row
 // 4. at the page's edge
 fn row_end(cells: [Cell], start: Size, limit: Size, page_width: PageWidth) -> Size {
   require start < limit <= cells.size
