@@ -38,23 +38,45 @@
   both, while Cdim(maj7) and Cdim7M have only the major one.
 - A 9, 11 or 13 in parentheses or after a slash adds just that note, so C(9) is Cadd9, and C7(13) is C13
   without its ninth. C2, C4 and C(4) are suspended, but C/4, Cm2 and Cm4 keep their third.
-- C-5 is C(b5), so its `-` doesn't say minor.
+- A name says minor by `m`, `mi`, `min` or `-` after the root, except in C-5, which is C(b5).
 
 ### Spelling
 - Chords stay as they were written unless there's a `--to`, a `--by` or a capo. `--by 0` respells them.
 - `--by` and the capo choose Db, F#, Ebm and G#m over C#, Gb, D#m and Abm, and a whole octave keeps the
   key's name. `--to` takes the key as given, but one such as A#, which needs double signs, becomes Bb.
+- Respelled chords and their stand-ins go by the key that's played. A root in its scale has the scale's
+  spelling, and any other on a white piano key has its plain name. No chord has two names for one pitch.
+- In C major, the roots on black keys are Db, Eb, F#, Ab and Bb, except in C#m, G#m and diminished chords,
+  which take sharps. Other keys follow that pattern, on the same steps of their scales.
+- A bass that's the chord's third or fifth, even a flat or sharp fifth, is spelled as that, as in C#/E# and
+  A7b5/Eb. Any other has the scale's spelling, or else a white key's plain name. On a black key outside the
+  scale, the chord's seventh is spelled as that, as in Bdim7/Ab. A third, fifth or seventh that would need
+  a double sign is spelled like any other bass.
 - A shifted F#b5 is printed with parentheses, as G(b5), since Gb5 is another chord.
 
-### The heading and stand-ins
-- There's a heading only with `--to`, `--by` or `--knows`, and a song with no chords needs `--from` too.
-- The heading names each unfamiliar shape by its first chord, and a stand-in has the first name that
-  `--knows` gives its shape. Both are printed as a shifted name would be, so A♯ and F#b5 become A# and
-  F#(b5), even if the song isn't shifted.
-- Where chords stay as written, each stand-in follows its own chord, so A#7 and Bb7 become A# and Bb. The
-  heading has the first.
+### Stand-ins
+These go by each chord as it would be shown, after any shift and behind the capo.
+- A stand-in has the same root, and the same bass or none. It's the same kind of chord: major, minor,
+  diminished, augmented or without a third. Leaving both basses aside, it has no note that the chord lacks.
+  So Em can't stand in for E7#9, nor Am7 for Am/G.
+- Of several, the one with the most notes wins, not counting the bass. A tie goes to one that keeps the bass,
+  and then to the first in `--knows`.
+- As a last resort, a chord with a plain fifth and no third, such as Dsus4 or A5, takes the plain major or
+  minor chord on its root, if the player knows that very chord. A third in the bass decides which, so
+  Asus2/C# takes A. Failing that, it's the minor one if the song names the shape as minor anywhere, so E7sus4
+  takes Em if the song has Em7sus4. Otherwise it's the major one just when its third is in the key's scale
+  (the natural one, in a minor key), or the root is the key's fifth.
+- A chord with no stand-in stays whole, and is unfamiliar.
 - A bass goes by its pitch. One on the root counts as none, so G/G may stand in wherever G may, and Asus2/Db
   takes A as Asus2/C# does.
+- After its root, a stand-in has the first name that `--knows` gives its shape, printed as a shifted one
+  would be, so F#b5 is shown as F#(b5). Where chords stay as written, it takes its root and any bass from its
+  own chord, so A#7 and Bb7 become A# and Bb.
+
+### The heading
+- There's a heading only with `--to`, `--by` or `--knows`, and a song with no chords needs `--from` too.
+- It names each unfamiliar or replaced shape by its first chord, printed as a shifted name would be. So a
+  sheet that isn't shifted may have A♯ or F#b5 where its heading has A# or F#(b5).
 
 ### The page
 - A chord that's followed by a space is set above that space. Of several chords in a row, the last gets the
@@ -70,5 +92,8 @@
   control characters and direction marks are shown as �.
 
 ### Warnings
-- A bracket's text is cut at all of Unicode's white space, which includes no-break spaces and form feeds,
-  and at the zero-width spaces U+200B and U+FEFF.
+- A bracket that isn't a chord is cut at white space and each of `,` `/` `(` `)` `|` `:` `-`, and gets a
+  warning if any piece is a chord's name. So `[(G)]`, `[G ]` and `[Intro: G C]` warn, and `[D.C. al Coda]`
+  doesn't. White space is all of Unicode's, and the zero-width spaces U+200B and U+FEFF.
+- Each such bracket gets a line with its line number, and the warning for a song with no chords comes last.
+  They follow the sheet, and a run that fails prints only its error.
